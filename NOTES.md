@@ -1,0 +1,13 @@
+# Notes
+
+## Open questions
+- **Is sRGB "a curve that doubles back"?** Strictly it is. Its published constants are rounded, so it steps down by 0.00000003 where the toe ends, and BT.2020's 12-bit constants step down by 0.000003. Refusing sRGB would make the package useless to a paint program. So a step down at that joint is accepted if it's at most 1/65535, which is one level of the finest table, *and* it crosses no boundary between the levels that were asked for. Any other fall is refused.
+- **What if a curve jumps over a level?** BT.709 does at 16 bits. No float encodes to that level, so it couldn't survive a round trip, and the table is refused.
+- **Which floats?** F32, which is what paint programs keep their pixels in.
+
+## Rules that must always hold
+1. Every float gets the level that the exact curve would round it to.
+2. Decoding a level and encoding it again gives the same level, so colors never creep.
+3. Brighter light never gets a lower level.
+4. A curve that doubles back is refused.
+5. A row converts to just what its pixels would one at a time, without evaluating any power.

@@ -1,0 +1,2 @@
+# brightness
+A Stet package that converts between linear light and stored pixel levels, with every boundary between levels placed exactly.
