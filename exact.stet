@@ -31,11 +31,14 @@ pub fn Light.halfway_after(bits: Bits) -> Light {
 
 // The inequality weight * x^degree >= goal. Its long powers are worked out once, so that it can be
 // tried on several values of x.
-pub data Inequality { weight: Integer, degree: Size, goal: Integer }
+pub data Inequality { weight: Integer, degree: u32, goal: Integer }
+
+pub spec fn Inequality.is_true_at(self, x: Light) -> Bool {
+  @weight.value() * power(x.mantissa, @degree) >= @goal.value() * power(2, x.shift * @degree)
+}
 
 pub fn Inequality.holds_at(self, x: Light) -> Bool {
-  claim result
-    == (@weight.value() * power(x.mantissa, @degree) >= @goal.value() * power(2, x.shift * @degree))
+  claim result == @is_true_at(x)
 
   left = @weight.mul(Integer.from_int(x.mantissa).pow(@degree))
   left.compare(@goal.shl(Int(x.shift) * @degree)) >= 0
