@@ -1,0 +1,102 @@
+// Divides the floats from 0 to 1 among a curve's levels, or refuses the curve.
+import ./curve { Curve }
+import ./exact { Bits, Light, white_bits }
+import ./ruler { Ruler, has_reached }
+
+// The level that white is stored as, such as 255 for 8 bits.
+pub type MaxLevel = Int where 1 <= it <= 0xffff
+
+// Why a curve can't have a table.
+pub type Refusal =
+  | exponent_out_of_range
+  | toe_end_out_of_range
+  | doubles_back(Part)
+  | skips_level(u16)
+
+pub type Part = toe | joint | power
+
+Refusal is Shown {
+  fn text(self) -> Text {
+    match self {
+      :exponent_out_of_range => "the exponent has to be positive, with both its terms below 2^32"
+      :toe_end_out_of_range => "the toe has to end at a light from 0 to 1"
+      :doubles_back(:toe) => "the curve doubles back, since its toe slopes down"
+      :doubles_back(:joint) => "the curve doubles back where its toe ends"
+      :doubles_back(:power) => "the curve doubles back, since its offset is below -1"
+      :skips_level(level) => "the curve skips level {level}, since no float rounds to it"
+    }
+  }
+}
+
+// Each level's first float, and the float that it decodes to.
+pub type Levels { pub readonly starts: List<Bits>, pub readonly lights: List<Bits> }
+  claim 2 <= @starts.size <= 0x1_0000 and @lights.size == @starts.size and @starts[0] == 0
+
+  // A higher level starts at brighter light.
+  claim every level in 1..@starts.size { @starts[level - 1] < @starts[level] }
+
+  // A level decodes to one of its own floats.
+  claim every level in 0..@starts.size {
+    @starts[level] <= @lights[level]
+      and (level == @starts.size - 1 or @lights[level] < @starts[level + 1])
+  }
+
+pub fn Levels.new(curve: Curve, max_level: MaxLevel) -> Levels fails Refusal {
+  claim if succeeds {
+    are_exact(result.starts, curve, max_level) and result.starts.size == max_level + 1
+  }
+
+  check_shape(curve)
+
+  // Level k is at mark 2k, so the boundaries that signals round at are the odd marks.
+  ruler = Ruler(curve, 2 * max_level)
+  var starts: List<Bits> = [0]
+  for below in 0..max_level {
+    invariant starts.size == below + 1 and starts[0] == 0
+    invariant every level in 1..starts.size { starts[level - 1] < starts[level] }
+    invariant are_exact(starts, curve, max_level)
+
+    boundary = 2 * below + 1
+    if ruler.falls_back_over(boundary) { fail :doubles_back(:joint) }
+    start = ruler.first_float_at(boundary)
+    if start <= starts[below] { fail :skips_level(u16(below)) }
+    starts.push(start)
+  }
+
+  // Where the curve jumps or is very steep, the float that's nearest to a level's exact light can
+  // belong to a neighbor. So the search stays inside the level.
+  lights = List.filled_by(starts.size, level => {
+    last = if level == max_level { white_bits } else { starts[level + 1] - 1 }
+    ruler.nearest_float_to(2 * level, starts[level], last)
+  })
+
+  Levels { starts, lights }
+}
+
+// Refuses what would be wrong with any number of levels.
+fn check_shape(curve: Curve) fails Refusal {
+  (end, offset) = (curve.toe_end, curve.offset)
+  if not curve.has_usable_exponent() { fail :exponent_out_of_range }
+  if not (0 <= end.numerator <= end.denominator) { fail :toe_end_out_of_range }
+  if offset.numerator < -offset.denominator { fail :doubles_back(:power) }
+  if end.numerator == 0 { return }
+  if curve.toe_slope.numerator < 0 { fail :doubles_back(:toe) }
+
+  // Standards round their constants, so even sRGB falls a little at its joint. A fall that's within
+  // one level of the finest table passes here, and is refused later if it crosses a boundary.
+  if Ruler(curve, 0xffff).falls_more_than_a_step() { fail :doubles_back(:joint) }
+}
+
+// Whether each level starts at a float where the curve has come within half a level of it, and
+// hadn't at the float before.
+spec fn are_exact(starts: [Bits], curve: Curve, max_level: Int) -> Bool {
+  every level in 1..starts.size {
+    is_boundary(starts[level], curve, 2 * level - 1, 2 * max_level)
+  }
+}
+
+spec fn is_boundary(bits: Bits, curve: Curve, n: Int, d: Int) -> Bool {
+  bits > 0
+    and not has_reached(curve, Light.of_float(bits - 1), n, d)
+    and (bits == white_bits or has_reached(curve, Light.of_float(bits), n, d))
+}
