@@ -1,0 +1,112 @@
+fn standard_curves() -> List<Curve> {
+  [Curve.srgb(), Curve.bt709(), Curve.adobe_rgb(), Curve.prophoto(), Curve.lightness()]
+}
+
+test "well-known sRGB values" {
+  srgb = Table(Curve.srgb(), 255)
+  expect srgb.encode(0.18) == 118 and srgb.encode(0.5) == 188
+  expect srgb.decode(0) == 0.0 and srgb.decode(128) == 0.215860500 and srgb.decode(255) == 1.0
+}
+
+test "light that's out of range gets the nearest end, and NaN is black" {
+  table = Table(Curve.srgb(), each(1, 255, 1023))
+  for light in [F32(-0.0), -1e-45, -0.5, -F32.infinity(), F32.nan()] {
+    expect table.encode(light) == 0
+  }
+
+  for light in [F32(1.0), 1.5, F32.max_value(), F32.infinity()] {
+    expect table.encode(light) == table.max_level
+  }
+}
+
+test "a tie rounds up" {
+  table = Table(Curve { exponent: Fraction(1, 2) }, 4)
+  tie = F32(9.0 / 64.0)
+  expect table.encode(tie) == 2 and table.encode(tie.nextafter(0.0)) == 1
+}
+
+test "a level above the highest is refused" {
+  table = Table(Curve.srgb(), 100)
+  expect table.decode(101) fails NoSuchLevel { level: 101, max_level: 100 }
+  expect table.darkest(101) fails NoSuchLevel { level: 101, max_level: 100 }
+}
+
+fn expect_consistent(table: Table) {
+  for level in u16(0)..=u16(table.max_level) {
+    expect table.encode(table.decode(level)) == level
+    boundary = table.darkest(level)
+    expect table.encode(boundary) == level
+    if level > 0 { expect table.encode(boundary.nextafter(0.0)) == level - 1 }
+  }
+}
+
+test "each standard curve's levels survive a round trip, and change just at their boundaries" {
+  for curve in standard_curves() { expect_consistent(Table(curve, each(1, 255))) }
+}
+
+type Term = Int where 1 <= it <= 12
+type Hundredths = Int where 0 <= it <= 100
+type FewLevels = Int where 1 <= it <= 300
+
+// Returns a curve whose toe nearly meets its power part. A random slope would nearly always be
+// refused.
+fn joined_curve(exponent: Fraction, offset: Fraction, toe_end: Fraction) -> Curve {
+  power = Curve { exponent, offset }
+  if toe_end.numerator == 0 { return power }
+  slope = signal(power, toe_end.approximate()) / toe_end.approximate()
+  Curve { ..power, toe_end, toe_slope: Fraction((slope * 1e6).floor().to_int_clamped(), 1_000_000) }
+}
+
+// The curve's formula, in ordinary floats.
+fn signal(curve: Curve, light: F64) -> F64 {
+  if light < curve.toe_end.approximate() { return curve.toe_slope.approximate() * light }
+  offset = curve.offset.approximate()
+  (1.0 + offset) * light.pow(curve.exponent.approximate()) - offset
+}
+
+test "any curve's boundaries agree with its formula" (
+  p: Term,
+  q: Term,
+  offset: Hundredths,
+  toe_end: Hundredths,
+  max_level: FewLevels,
+) {
+  curve = joined_curve(Fraction(p, q), Fraction(offset, 500), Fraction(toe_end, 100))
+  if curve.toe_slope.numerator < 0 {
+    expect Table(curve, max_level) fails :doubles_back(:toe)
+    return
+  }
+
+  table = Table(curve, max_level)
+  expect_consistent(table)
+
+  // The tolerance is for the formula's own rounding, and is far less than the step to the next F32.
+  for level in u16(1)..=u16(max_level) {
+    boundary = table.darkest(level)
+    halfway = (F64(level) - 0.5) / F64(max_level)
+    expect signal(curve, boundary) >= halfway - 1e-14
+    expect signal(curve, boundary.nextafter(0.0)) < halfway + 1e-14
+  }
+}
+
+type Positive = Int where it > 0
+
+test "wild numbers give a sound table or a refusal" (
+  p: Term,
+  q: Term,
+  terms: [(Int, Positive); 3],
+  max_level: Term,
+) {
+  [offset, toe_slope, toe_end] =
+    terms.map(((top, bottom)) => Fraction(top, bottom)) else panic("three terms")
+  table = Table(Curve { exponent: Fraction(p, q), offset, toe_slope, toe_end }, max_level) catch _ {
+    return
+  }
+
+  expect_consistent(table)
+}
+
+test "brighter light never gets a lower level" (a: F32, b: F32, max_level: FewLevels) {
+  table = Table(Curve.srgb(), max_level)
+  if a <= b { expect table.encode(a) <= table.encode(b) }
+}
