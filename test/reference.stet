@@ -1,0 +1,41 @@
+// Compares every boundary and every decoded light of the standard curves, at 1 to 16 bits, with
+// those that reference/digests.py worked out another way.
+import brightness { Curve, Table }
+import codec
+import sha256
+
+const expected: Str = embed "reference/digests.txt"
+
+fn describe(curve: Curve, depth: Int) -> Text {
+  table = Table(curve, (1 << depth) - 1) catch :skips_level(level) { return "skips {level}" }
+  var bytes = List<u8>()
+  for level in u16(0)..=u16(table.max_level) {
+    bytes.put_le32(table.darkest(level).bits())
+    bytes.put_le32(table.decode(level).bits())
+    if table.encode(table.decode(level)) != level { return "loses {level}" }
+  }
+
+  codec.hex(sha256.sha256(bytes)[..8])
+}
+
+fn main() -> u8 {
+  curves = [
+    ("srgb", Curve.srgb()),
+    ("bt709", Curve.bt709()),
+    ("adobe_rgb", Curve.adobe_rgb()),
+    ("prophoto", Curve.prophoto()),
+    ("lightness", Curve.lightness()),
+  ]
+
+  for (name, curve) in curves {
+    for depth in 1..=16 {
+      line = "{name} {depth} {describe(curve, depth)}"
+      if not expected.lines().has(line) {
+        Log.line("this differs from the reference: {line}")
+        return 1
+      }
+    }
+  }
+
+  0
+}
