@@ -9,8 +9,8 @@
 
 pub module
 
+import ./buckets { Buckets }
 import ./curve as curves
-import ./exact { white_bits }
 import ./fraction
 import ./levels as placing
 
@@ -30,7 +30,7 @@ NoSuchLevel is Shown {
 }
 
 // Converts in both directions, for one curve and one number of levels.
-pub type Table { pub readonly max_level: MaxLevel, starts: List<u32>, lights: List<F32> }
+pub type Table { pub readonly max_level: MaxLevel, buckets: Buckets, lights: List<F32> }
   where lights.size == max_level + 1
 
 // Builds a table whose levels run from 0 to max_level, which is 255 for 8 bits.
@@ -38,17 +38,14 @@ pub fn Table.new(curve: Curve, max_level: MaxLevel) -> Table fails Refusal {
   levels = placing.Levels(curve, max_level)
   Table {
     max_level,
-    starts: levels.starts.map(bits => u32(bits)),
+    buckets: Buckets(levels.starts.map(bits => u32(bits))),
     lights: levels.lights.map(bits => F32.from_bits(u32(bits))),
   }
 }
 
 // Returns the level that the exact curve rounds this light to. A tie rounds up. Negative light and
 // NaN give 0, and light above 1 gives the highest level.
-pub fn Table.encode(self, light: F32) -> u16 {
-  bits = if light > 0.0 { min(light.bits(), white_bits) } else { 0 }
-  u16(@starts.partition_point(start => start <= bits) - 1)
-}
+pub fn Table.encode(self, light: F32) -> u16 { @buckets.level(light) }
 
 // Returns the float that's nearest to a level's exact light, of those that encode to that level.
 pub fn Table.decode(self, level: u16) -> F32 fails NoSuchLevel {
@@ -61,7 +58,7 @@ pub fn Table.decode(self, level: u16) -> F32 fails NoSuchLevel {
 // Returns a level's lower boundary, which is the first float from 0 up that encodes to it.
 pub fn Table.darkest(self, level: u16) -> F32 fails NoSuchLevel {
   @check(level)
-  F32.from_bits(@starts[level])
+  F32.from_bits(@buckets.starts[level])
 }
 
 fn Table.check(self, level: u16) fails NoSuchLevel {
