@@ -61,6 +61,57 @@ pub fn Table.darkest(self, level: u16) -> F32 fails NoSuchLevel {
   F32.from_bits(@buckets.starts[level])
 }
 
+// Encodes each light into the same place in `levels`.
+pub simd fn Table.encode_row(self, lights: [F32], edit levels: [u16]) {
+  require levels.size == lights.size
+
+  tested claim every i, light in lights { levels[i] == @encode(light) }
+
+  @buckets.fill(lights, edit levels, level => u16(level))
+}
+
+// The same as `encode_row`, for a table whose levels fit in a byte.
+pub simd fn Table.encode_bytes(self, lights: [F32], edit levels: [u8]) {
+  require levels.size == lights.size, @max_level <= 255
+
+  tested claim every i, light in lights { levels[i] == @encode(light) }
+
+  @buckets.fill(lights, edit levels, level => u8(level))
+}
+
+// Decodes each level into the same place in `lights`. If any is too high, it writes nothing, and
+// fails with the highest.
+pub simd fn Table.decode_row(self, levels: [u16], edit lights: [F32]) fails NoSuchLevel {
+  require lights.size == levels.size
+
+  claim fails == levels.any(level => level > @max_level)
+  claim if fails { identical(lights, old lights) }
+  claim if succeeds {
+    every i, level in levels { identical(lights[i], @decode(level)) }
+  }
+
+  var highest = u16(0)
+  for level in levels { highest = max(highest, level) }
+  @check(highest)
+  for i, level in levels { lights[i] = @lights[level] }
+}
+
+// The same as `decode_row`, for levels that are stored in bytes.
+pub simd fn Table.decode_bytes(self, levels: [u8], edit lights: [F32]) fails NoSuchLevel {
+  require lights.size == levels.size
+
+  claim fails == levels.any(level => level > @max_level)
+  claim if fails { identical(lights, old lights) }
+  claim if succeeds {
+    every i, level in levels { identical(lights[i], @decode(level)) }
+  }
+
+  var highest = u8(0)
+  for level in levels { highest = max(highest, level) }
+  @check(highest)
+  for i, level in levels { lights[i] = @lights[level] }
+}
+
 fn Table.check(self, level: u16) fails NoSuchLevel {
   if level > @max_level { fail NoSuchLevel { level, max_level: @max_level } }
 }

@@ -110,3 +110,39 @@ test "brighter light never gets a lower level" (a: F32, b: F32, max_level: FewLe
   table = Table(Curve.srgb(), max_level)
   if a <= b { expect table.encode(a) <= table.encode(b) }
 }
+
+const srgb8 = Table(Curve.srgb(), 255)
+
+test "a row of any length encodes as its pixels do" (odd_lights: List<F32>, size: u8) {
+  lights = odd_lights + List.filled_by(size, i => F32(i) / F32(size)) + odd_lights
+  var row = List.filled(lights.size, u16(9)), bytes = List.filled(lights.size, u8(9))
+  srgb8.encode_row(lights, edit row)
+  srgb8.encode_bytes(lights, edit bytes)
+  expect row == lights.map(light => srgb8.encode(light))
+  expect row == bytes.map(level => u16(level))
+}
+
+test "a row of bytes survives a round trip" {
+  original = List.filled_by(256, i => u8(i))
+  var lights = List.filled(256, F32(9.0)), bytes = List.filled(256, u8(9))
+  srgb8.decode_bytes(original, edit lights)
+  srgb8.encode_bytes(lights, edit bytes)
+  expect bytes == original
+}
+
+test "so does a row of 12-bit levels, with a curve that jumps" {
+  table = Table(Curve.bt709(), 4095)
+  original = List.filled_by(4096, i => u16(i))
+  var lights = List.filled(4096, F32(9.0)), row = List.filled(4096, u16(9))
+  table.decode_row(original, edit lights)
+  table.encode_row(lights, edit row)
+  expect row == original
+}
+
+test "a row with a level that's too high is refused, and nothing is written" {
+  table = Table(Curve.srgb(), 63)
+  var lights = [F32(9.0); 3]
+  expect table.decode_row([1, 64, 2], edit lights) fails NoSuchLevel { level: 64, max_level: 63 }
+  expect table.decode_bytes([1, 64, 2], edit lights) fails NoSuchLevel { level: 64, max_level: 63 }
+  expect lights == [9.0, 9.0, 9.0]
+}

@@ -17,6 +17,8 @@ const max_buckets_per_level = 32
 
 const crowded: u32 = 1 << 31
 
+const block_size = 32
+
 type Shift = Int where 0 <= it <= 30
 
 pub type Buckets {
@@ -82,6 +84,37 @@ pub inline fn Buckets.level(self, light: F32) -> u16 {
   position = @position(light)
   entry = @entries[position >> @shift]
   if entry == crowded { @search(position) } else { u16(@correct(entry, position)) }
+}
+
+// Sets each item of `levels` to its light's level. `narrow` converts a level to the row's type.
+pub inline fn Buckets.fill<T: Plain>(self, lights: [F32], edit levels: [T], narrow: fn(u32) -> T) {
+  require levels.size == lights.size
+
+  // Each step has a loop of its own, so that all but the lookup become vector instructions.
+  var positions = [u32(0); block_size]
+  var indexes = [u32(0); block_size]
+  var entries = [u32(0); block_size]
+  var at: Size = 0
+  while at + block_size <= lights.size {
+    for k in 0..block_size {
+      positions[k] = @position(lights[at + k])
+      indexes[k] = positions[k] >> @shift
+    }
+
+    for k in 0..block_size { entries[k] = @entries[indexes[k]] }
+    var marks = u32(0)
+    for k in 0..block_size { marks |= entries[k] }
+    if marks & crowded == 0 {
+      for k in 0..block_size { levels[at + k] = narrow(@correct(entries[k], positions[k])) }
+    } else {
+      hint.cold_path()
+      for i in at..at + block_size { levels[i] = narrow(@level(lights[i])) }
+    }
+
+    at += block_size
+  }
+
+  for i in at..lights.size { levels[i] = narrow(@level(lights[i])) }
 }
 
 // Counts the floats from the origin to this light, once it's been brought into the buckets' range.

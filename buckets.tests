@@ -41,8 +41,12 @@ test "buckets agree with the plain version, however the boundaries lie" (
   starts = starts_with(gaps)
   buckets = Buckets(starts)
   expect buckets.entries.size <= 32 * starts.size
-  for light in buckets.telling_lights() + others {
-    expect buckets.level(light) == plain_level(starts, light)
+  lights = buckets.telling_lights() + others
+  var row = List.filled(lights.size, u32(0))
+  buckets.fill(lights, edit row, level => level)
+  for i, light in lights {
+    expected = plain_level(starts, light)
+    expect buckets.level(light) == expected and row[i] == expected
   }
 }
 
