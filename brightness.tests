@@ -146,3 +146,23 @@ test "a row with a level that's too high is refused, and nothing is written" {
   expect table.decode_bytes([1, 64, 2], edit lights) fails NoSuchLevel { level: 64, max_level: 63 }
   expect lights == [9.0, 9.0, 9.0]
 }
+
+test "a row survives a round trip even if its levels crowd the buckets" {
+  half = Fraction(1, 2)
+  cliff = Curve {
+    exponent: Fraction(200),
+    offset: Fraction(-1, 2),
+    toe_slope: Fraction(1),
+    toe_end: half,
+  }
+
+  table = Table(cliff, 250)
+  original = List.filled_by(251, i => u8(i))
+  var lights = List.filled(251, F32(9.0))
+  var row = List.filled(251, u16(9))
+  var bytes = List.filled(251, u8(9))
+  table.decode_bytes(original, edit lights)
+  table.encode_row(lights, edit row)
+  table.encode_bytes(lights, edit bytes)
+  expect bytes == original and row == original.map(level => u16(level))
+}

@@ -6,6 +6,11 @@ import sha256
 
 const expected: Str = embed "reference/digests.txt"
 
+fn changes_at_boundary(table: Table, level: u16) -> Bool {
+  boundary = table.darkest(level)
+  table.encode(boundary) == level and table.encode(boundary.nextafter(0.0)) == level - 1
+}
+
 fn describe(curve: Curve, depth: Int) -> Text {
   table = Table(curve, (1 << depth) - 1) catch :skips_level(level) { return "skips {level}" }
   var bytes = List<u8>()
@@ -13,6 +18,7 @@ fn describe(curve: Curve, depth: Int) -> Text {
     bytes.put_le32(table.darkest(level).bits())
     bytes.put_le32(table.decode(level).bits())
     if table.encode(table.decode(level)) != level { return "loses {level}" }
+    if level > 0 and not changes_at_boundary(table, level) { return "misplaces {level}" }
   }
 
   codec.hex(sha256.sha256(bytes)[..8])
