@@ -31,10 +31,21 @@ NoSuchLevel is Shown {
 
 // Converts in both directions, for one curve and one number of levels.
 pub type Table { pub readonly max_level: MaxLevel, buckets: Buckets, lights: List<F32> }
-  where lights.size == max_level + 1
+  where lights.size == max_level + 1 and buckets.starts.size == lights.size
 
 // Builds a table whose levels run from 0 to max_level, which is 255 for 8 bits.
 pub fn Table.new(curve: Curve, max_level: MaxLevel) -> Table fails Refusal {
+  claim if succeeds {
+    result.max_level == max_level and curve.has_no_falling_part()
+  }
+
+  // Each level starts just where the exact curve comes within half a level of it.
+  claim if succeeds {
+    every level in 1..=max_level {
+      placing.is_boundary(result.buckets.starts[level], curve, 2 * level - 1, 2 * max_level)
+    }
+  }
+
   levels = placing.Levels(curve, max_level)
   Table {
     max_level,
@@ -65,6 +76,7 @@ pub fn Table.darkest(self, level: u16) -> F32 fails NoSuchLevel {
 pub simd fn Table.encode_row(self, lights: [F32], edit levels: [u16]) {
   require levels.size == lights.size
 
+  claim never allocates
   tested claim every i, light in lights { levels[i] == @encode(light) }
 
   @buckets.fill(lights, edit levels, level => u16(level))
@@ -74,6 +86,7 @@ pub simd fn Table.encode_row(self, lights: [F32], edit levels: [u16]) {
 pub simd fn Table.encode_bytes(self, lights: [F32], edit levels: [u8]) {
   require levels.size == lights.size, @max_level <= 255
 
+  claim never allocates
   tested claim every i, light in lights { levels[i] == @encode(light) }
 
   @buckets.fill(lights, edit levels, level => u8(level))
@@ -84,6 +97,7 @@ pub simd fn Table.encode_bytes(self, lights: [F32], edit levels: [u8]) {
 pub simd fn Table.decode_row(self, levels: [u16], edit lights: [F32]) fails NoSuchLevel {
   require lights.size == levels.size
 
+  claim never allocates
   claim fails == levels.any(level => level > @max_level)
   claim if fails { identical(lights, old lights) }
   claim if succeeds {
@@ -100,6 +114,7 @@ pub simd fn Table.decode_row(self, levels: [u16], edit lights: [F32]) fails NoSu
 pub simd fn Table.decode_bytes(self, levels: [u8], edit lights: [F32]) fails NoSuchLevel {
   require lights.size == levels.size
 
+  claim never allocates
   claim fails == levels.any(level => level > @max_level)
   claim if fails { identical(lights, old lights) }
   claim if succeeds {

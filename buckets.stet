@@ -33,7 +33,9 @@ pub type Buckets {
 // Takes the bits of each level's first float.
 pub fn Buckets.new(take starts: List<u32>) -> Buckets {
   require 2 <= starts.size <= 0x1_0000, starts[0] == 0, starts[starts.size - 1] <= white_bits
-  require every level in 1..starts.size { starts[level - 1] < starts[level] }
+  proved require every level in 1..starts.size { starts[level - 1] < starts[level] }
+
+  claim result.starts == old starts
 
   origin = starts[1] - 1
   shift = choose_shift(starts, origin)

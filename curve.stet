@@ -21,6 +21,14 @@ pub fn Curve.has_usable_exponent(self) -> Bool {
   0 < @exponent.numerator < 1 << 32 and @exponent.denominator < 1 << 32
 }
 
+// Whether neither the toe nor the power part slopes down. It says nothing of the joint between
+// them.
+pub spec fn Curve.has_no_falling_part(self) -> Bool {
+  (@toe_end.numerator == 0 or @toe_slope.numerator >= 0)
+    and @exponent.numerator > 0
+    and @offset.denominator + @offset.numerator >= 0
+}
+
 // IEC 61966-2-1, which Display P3 uses too.
 pub fn Curve.srgb() -> Curve {
   Curve {

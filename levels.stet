@@ -46,6 +46,8 @@ pub fn Levels.new(curve: Curve, max_level: MaxLevel) -> Levels fails Refusal {
     are_exact(result.starts, curve, max_level) and result.starts.size == max_level + 1
   }
 
+  claim if succeeds { curve.has_no_falling_part() }
+
   check_shape(curve)
 
   // Level k is at mark 2k, so the boundaries that signals round at are the odd marks.
@@ -95,7 +97,7 @@ spec fn are_exact(starts: [Bits], curve: Curve, max_level: Int) -> Bool {
   }
 }
 
-spec fn is_boundary(bits: Bits, curve: Curve, n: Int, d: Int) -> Bool {
+pub spec fn is_boundary(bits: Bits, curve: Curve, n: Int, d: Int) -> Bool {
   bits > 0
     and not has_reached(curve, Light.of_float(bits - 1), n, d)
     and (bits == white_bits or has_reached(curve, Light.of_float(bits), n, d))
