@@ -11,3 +11,8 @@
 3. Brighter light never gets a lower level.
 4. A curve that doubles back is refused.
 5. A row converts to just what its pixels would one at a time, without evaluating any power.
+
+## Other rules
+- If a level's exact light is halfway between two floats, it decodes to the darker one.
+- If the curve passes a level's signal twice, at an accepted fall, the level decodes to the darker light.
+- A curve with an offset and no toe starts below 0. All that light is level 0, which decodes to where the curve crosses 0.

@@ -1,2 +1,84 @@
 # brightness
-A Stet package that converts between linear light and stored pixel levels, with every boundary between levels placed exactly.
+A Stet package that converts between linear light (an F32 from 0 to 1) and stored pixel levels of up to 16 bits. Every float gets the level that the exact curve rounds it to, and a level that's decoded and encoded again never changes, so colors don't creep.
+
+Add it with `stet add PATH/TO/THIS/FOLDER paint/brightness`, and then:
+
+```stet
+import paint/brightness { Curve, Table }
+
+fn main() {
+  srgb = Table(Curve.srgb(), 255)  // Build a table once, and keep it.
+  Console.print("{srgb.encode(0.5)} {srgb.decode(128)}")  // 188 0.2158605
+
+  var row: List<u8> = [0, 64, 128]
+  var lights = List.filled(row.size, F32(0.0))
+  srgb.decode_bytes(row, edit lights)
+  for edit light in lights { light *= 2.0 }
+  srgb.encode_bytes(lights, edit row)
+  Console.print("{row.map(level => Int(level))}")  // [0, 90, 176]
+}
+```
+
+demo/main.stet is a longer example, which `stet build demo/main.stet` builds.
+
+| Call | What it does |
+|-|-|
+| `Table(curve, max_level)` | Builds a table for the levels from 0 to `max_level`, or fails with a `Refusal`. |
+| `encode(light)` | Returns a level. A tie rounds up. Negative light and NaN give 0, and light above 1 gives `max_level`. |
+| `decode(level)` | Returns the float nearest to the level's exact light, of those that encode to that level. |
+| `darkest(level)` | Returns the level's lower boundary. |
+| `encode_row(lights, edit levels)`, `decode_row(levels, edit lights)` | Convert a row of u16 levels. The two rows have to be the same size. |
+| `encode_bytes`, `decode_bytes` | Do the same for u8 levels. `encode_bytes` requires a `max_level` of at most 255. |
+
+A level above `max_level` fails with `NoSuchLevel`. Every sample in a row goes through the curve, so keep alpha out of it.
+
+## Curves
+    signal = toe_slope * light                         if light < toe_end
+             (1 + offset) * light^exponent - offset    otherwise
+    level  = signal * max_level, rounded
+
+`Curve.srgb()`, `bt709()`, `adobe_rgb()`, `prophoto()` and `lightness()` (CIE L*) are ready to use. Write your own in exact fractions, with `Fraction` imported too:
+
+```stet
+gamma_22 = Curve { exponent: Fraction(10, 22) }
+smpte_240m = Curve {
+  exponent: Fraction(45, 100),
+  offset: Fraction(1115, 10_000),
+  toe_slope: Fraction(4),
+  toe_end: Fraction(228, 10_000),
+}
+```
+
+| Refusal | Why |
+|-|-|
+| `:doubles_back(part)` | The `:toe` or the `:power` part slopes down, or the curve falls at the `:joint` between them. sRGB's own rounded constants fall by 0.00000003 there, so a fall of up to 1/65535 is accepted if it crosses no boundary between levels. |
+| `:skips_level(level)` | No float rounds to that level, so it couldn't survive a round trip. BT.709 has a jump that does this from 13 bits up. |
+| `:exponent_out_of_range` | The exponent isn't positive, or has a term of 2^32 or more, whose powers would take gigabytes. |
+| `:toe_end_out_of_range` | The toe ends below 0 or above 1. |
+
+## How it works, and how fast
+To place a boundary, the package raises both sides of the curve's inequality to whole powers, and compares them as long integers (ruler.stet). To encode, it looks up a float's leading bits, and one addition corrects for a boundary among the floats that share them (buckets.stet). Where a very steep curve crowds several boundaries together, it searches for the level instead.
+
+These times are from bench/main.stet, on one core of a shared Xeon, for a 4K RGB frame of noise. Encoding it to 8 bits with `pow` takes 160 ms.
+
+| sRGB | Table size | Build | Encode a frame | Decode a frame |
+|-|-|-|-|-|
+| 8 bits | 9 KB | 0.4 ms | 30 ms | 14 ms |
+| 16 bits | 3.2 MB | 90 ms | 50 ms | 24 ms |
+
+Building is slower when the exponent's terms are large. Adobe RGB's 256/563 takes 8 ms at 8 bits, and 3 s at 16. So write gamma 2.2 as 10/22, and not as 45455/100000, and limit the terms of an exponent that comes from someone else's file.
+
+## What's proved, and what's tested
+Proved, for every table that gets built:
+- Each boundary is a float by which the curve has come within half a level of the level above, and at the float before, it hadn't. The claim states the curve in whole powers, and takes it to end at 1. That rewriting, and reading a float's bits as a number, are only tested.
+- The boundaries rise strictly, and the light that's chosen for each level lies within that level's boundaries.
+- Neither the toe nor the power part slopes down. Refusing a fall at the joint is only tested.
+- A row decodes as its pixels would singly. That fails exactly when a level is too high, and then nothing is written.
+- Converting a row never allocates.
+
+The lookup that encodes is only tested, and so the round trip, "brighter is never lower" and encoding a row rest on these tests too:
+- slow/every_float.stet encodes all 2^32 floats with five tables, and checks each against the boundaries. It's built and run by hand.
+- test/reference.stet compares every boundary and decoded light of the five standard curves, at 1 to 16 bits, with a reference worked out in 70-digit decimals. It also encodes each of those floats, and the one before each boundary.
+- Generated curves are compared with their formula, and generated boundaries and rows with a plain version.
+
+Indexes and arithmetic that aren't proved safe are checked at run time.

@@ -14,11 +14,16 @@ import ./curve as curves
 import ./fraction
 import ./levels as placing
 
+// A straight toe and then a power, such as `Curve.srgb()`. Its numbers are exact Fractions.
 pub type Curve = curves.Curve
 pub type Fraction = fraction.Fraction
+
+// The level that white is stored as, from 1 to 65,535.
 pub type MaxLevel = placing.MaxLevel
-pub type Part = placing.Part
+
+// Why a curve can't have a table, and which Part of it doubles back.
 pub type Refusal = placing.Refusal
+pub type Part = placing.Part
 
 // A level that's above a table's highest, as a damaged 10-bit file could have.
 pub data NoSuchLevel { level: u16, max_level: MaxLevel }
