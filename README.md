@@ -71,7 +71,7 @@ Building is slower when the exponent's terms are large. Adobe RGB's 256/563 take
 ## What's proved, and what's tested
 Proved, for every table that gets built:
 - Each boundary is a float by which the curve has come within half a level of the level above, and at the float before, it hadn't. The claim states the curve in whole powers, and takes it to end at 1. That rewriting, and reading a float's bits as a number, are only tested.
-- The boundaries rise strictly, and the light that's chosen for each level lies within that level's boundaries.
+- The boundaries rise strictly, and each level decodes to a float between its own boundaries.
 - Neither the toe nor the power part slopes down. Refusing a fall at the joint is only tested.
 - A row decodes as its pixels would singly. That fails exactly when a level is too high, and then nothing is written.
 - Converting a row never allocates.

@@ -51,6 +51,13 @@ pub fn Table.new(curve: Curve, max_level: MaxLevel) -> Table fails Refusal {
     }
   }
 
+  // Each level decodes to a float between its own boundaries.
+  claim if succeeds {
+    every level in 1..=max_level {
+      result.lights[level - 1].bits() < result.buckets.starts[level] <= result.lights[level].bits()
+    }
+  }
+
   levels = placing.Levels(curve, max_level)
   Table {
     max_level,

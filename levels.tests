@@ -61,3 +61,18 @@ test "a level whose own signal is jumped over still decodes to one of its floats
   expect levels.lights[332] == F32(0.018).bits()
   expect levels.starts[333] == levels.lights[332] + 1
 }
+
+test "a light that's halfway between two floats decodes to the darker" {
+  curve = Curve { ..bent_line(Fraction(1 << 24, (1 << 24) + 3)), toe_end: Fraction(1) }
+  expect Levels(curve, 2).lights[1] == F32(0.5).bits() + 1
+}
+
+test "a signal that's passed twice decodes to the darker light" {
+  levels = Levels(bent_line(Fraction(65_537, 65_535)), 4)
+  expect floats(levels.lights)[2] == F32(0.5 * F64(65_535) / F64(65_537))
+}
+
+test "level 0 decodes to where a curve with no toe crosses 0" {
+  levels = Levels(Curve { exponent: Fraction(1, 2), offset: Fraction(1) }, 255)
+  expect floats(levels.lights)[0] == 0.25
+}
