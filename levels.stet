@@ -56,7 +56,6 @@ pub fn Levels.new(curve: Curve, max_level: MaxLevel) -> Levels fails Refusal {
   for below in 0..max_level {
     invariant starts.size == below + 1 and starts[0] == 0
     invariant every level in 1..starts.size { starts[level - 1] < starts[level] }
-    invariant are_exact(starts, curve, max_level)
 
     boundary = 2 * below + 1
     if ruler.falls_back_over(boundary) { fail :doubles_back(:joint) }

@@ -18,9 +18,10 @@ pub fn first_passing(low: Bits, high: Bits, guess: Int, passes: pure fn(Bits) ->
   var from: Bits = low, to: Bits = high, next = guess, step = 1
   while from < to {
     invariant low <= from <= to <= high
-    invariant to == high or passes(to)
-    invariant from == low or not passes(from - 1)
     decreases to - from
+
+    // Each end only moves to a place that's been tried, so a bad guess can't spoil the answer.
+    invariant (to == high or passes(to)) and (from == low or not passes(from - 1))
 
     tried = next.clamp(from, to - 1)
     if passes(tried) {
