@@ -9,7 +9,6 @@
 // Two boundaries can be as close as neighboring floats, and parting those could take gigabytes. So
 // the number of buckets is limited, and one that still has several boundaries is marked as crowded.
 // Its floats are searched for.
-import hint
 import ./exact { white_bits }
 
 // This is enough that a smooth curve with a gamma of 1 to 3 has no crowded buckets.
@@ -109,7 +108,6 @@ pub inline fn Buckets.fill<T: Plain>(self, lights: [F32], edit levels: [T], narr
     if marks & crowded == 0 {
       for k in 0..block_size { levels[at + k] = narrow(@correct(entries[k], positions[k])) }
     } else {
-      hint.cold_path()
       for i in at..at + block_size { levels[i] = narrow(@level(lights[i])) }
     }
 
@@ -133,6 +131,5 @@ inline fn Buckets.correct(self, entry: u32, position: u32) -> u32 {
 }
 
 fn Buckets.search(self, position: u32) -> u16 {
-  hint.no_inline()
   u16(@starts.partition_point(start => start <= @origin + position) - 1)
 }
