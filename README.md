@@ -57,14 +57,14 @@ smpte_240m = Curve {
 | `:toe_end_out_of_range` | The toe ends below 0 or above 1. |
 
 ## How it works, and how fast
-To place a boundary, the package raises both sides of the curve's inequality to whole powers, and compares them as long integers (ruler.stet). To encode, it looks up a float's leading bits, and one addition corrects for a boundary among the floats that share them (buckets.stet). Where a very steep curve crowds several boundaries together, it searches for the level instead.
+To place a boundary, the package raises both sides of the curve's inequality to whole powers, and compares them as long integers (ruler.stet). To encode, it looks up a float's leading bits, and one addition corrects for a boundary among the floats that share them (buckets.stet). Where several boundaries crowd together, as on a very steep curve, it searches for the level instead.
 
 These times are from bench/main.stet, on one core of a shared Xeon, for a 4K RGB frame of noise. Encoding it to 8 bits with `pow` takes 160 ms.
 
 | sRGB | Table size | Build | Encode a frame | Decode a frame |
 |-|-|-|-|-|
 | 8 bits | 9 KB | 0.4 ms | 30 ms | 14 ms |
-| 16 bits | 3.2 MB | 90 ms | 50 ms | 24 ms |
+| 16 bits | 3.2 MB | 90 ms | 60 ms | 24 ms |
 
 Building is slower when the exponent's terms are large. Adobe RGB's 256/563 takes 8 ms at 8 bits, and 3 s at 16. So write gamma 2.2 as 10/22, and not as 45455/100000, and limit the terms of an exponent that comes from someone else's file.
 

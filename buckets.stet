@@ -11,7 +11,7 @@
 // Its floats are searched for.
 import ./exact { white_bits }
 
-// This is enough that a smooth curve with a gamma of 1 to 3 has no crowded buckets.
+// At the usual bit depths, this leaves a smooth curve with a gamma of 1 to 3 no crowded buckets.
 const max_buckets_per_level = 32
 
 const crowded: u32 = 1 << 31
