@@ -1,8 +1,10 @@
 // Compares a fractional power of some light with a fraction, and rounds nothing.
 //
 // For numbers that aren't negative, x^(p/q) >= a/b just when x^p * b^q >= a^q, and long integers
-// can settle that.
+// can settle that. Their leading bits nearly always do, so the rest are only worked out for a near
+// tie.
 import big { Integer, power }
+import ./bounds { Bounds }
 import ./fraction { Fraction }
 
 // The bits of the F32 1.0.
@@ -29,26 +31,51 @@ pub fn Light.halfway_after(bits: Bits) -> Light {
   Light { mantissa: 2 * float.mantissa + 1, shift: float.shift + 1 }
 }
 
-// The inequality weight * x^degree >= goal. Its long powers are worked out once, so that it can be
-// tried on several values of x.
-pub data Inequality { weight: Integer, degree: u32, goal: Integer }
+// The long integer base^exponent. It has no bounds if its base is negative.
+pub type Power { base: Integer, exponent: u32, bounds: Bounds? }
 
-pub spec fn Inequality.is_true_at(self, x: Light) -> Bool {
-  @weight.value() * power(x.mantissa, @degree) >= @goal.value() * power(2, x.shift * @degree)
+pub fn Power.new(take base: Integer, exponent: u32 = 1) -> Power {
+  bounds = if base.negative { none } else { Bounds.of(base.magnitude).pow(exponent) }
+  Power { base, exponent, bounds }
 }
 
-pub fn Inequality.holds_at(self, x: Light) -> Bool {
-  claim result == @is_true_at(x)
+pub spec fn Power.value(self) -> Int { power(@base.value(), @exponent) }
 
-  left = @weight.mul(Integer.from_int(x.mantissa).pow(@degree))
-  left.compare(@goal.shl(Int(x.shift) * @degree)) >= 0
+fn Power.in_full(self) -> Integer { @base.pow(@exponent) }
+
+// weight * x^degree.
+pub data Monomial { weight: Power, degree: u32 = 1 }
+
+pub fn Monomial.reaches(self, goal: Power, x: Light) -> Bool {
+  claim result
+    == (@weight.value() * power(x.mantissa, @degree) >= goal.value() * power(2, x.shift * @degree))
+
+  shift = Int(x.shift) * @degree
+  if @weight.bounds is some(weight) and goal.bounds is some(right) {
+    left = weight.mul(Bounds.exactly(x.mantissa).pow(@degree))
+    if left.is_at_least(right.shl(shift)) is some(answer) { return answer }
+  }
+
+  @reaches_in_full(goal, x)
 }
 
-pub fn Inequality.holds_at_fraction(self, x: Fraction) -> Bool {
+fn Monomial.reaches_in_full(self, goal: Power, x: Light) -> Bool {
+  left = @weight.in_full().mul(Integer.from_int(x.mantissa).pow(@degree))
+  left.compare(goal.in_full().shl(Int(x.shift) * @degree)) >= 0
+}
+
+pub fn Monomial.reaches_at_fraction(self, goal: Power, x: Fraction) -> Bool {
   claim result
     == (@weight.value() * power(x.numerator, @degree)
-      >= @goal.value() * power(x.denominator, @degree))
+      >= goal.value() * power(x.denominator, @degree))
 
-  left = @weight.mul(Integer.from_int(x.numerator).pow(@degree))
-  left.compare(@goal.mul(Integer.from_int(x.denominator).pow(@degree))) >= 0
+  top = Power(Integer.from_int(x.numerator), @degree)
+  bottom = Power(Integer.from_int(x.denominator), @degree)
+  if @weight.times(top) is some(left) and goal.times(bottom) is some(right) {
+    if left.is_at_least(right) is some(answer) { return answer }
+  }
+
+  @weight.in_full().mul(top.in_full()).compare(goal.in_full().mul(bottom.in_full())) >= 0
 }
+
+fn Power.times(self, other: Power) -> Bounds? { (try @bounds).mul(try other.bounds) }

@@ -7,22 +7,34 @@
 // or when n * b + a * d is negative.
 import big { Integer, power }
 import ./curve { Curve }
-import ./exact { Bits, Inequality, Light, white_bits }
+import ./exact { Bits, Light, Monomial, Power, white_bits }
 import ./search { first_passing }
 
 // A curve whose signals are marked off in equal steps, so that mark n is the signal n / steps.
 pub type Ruler {
   pub readonly curve: Curve,
   pub readonly steps: Size,
-  // This long power is the same for every mark.
-  weight: Integer,
+  // These are the parts of the inequalities that are the same for every mark.
+  past_toe: Monomial,
+  toe_end: Power,
+  on_toe: Monomial,
+  on_power: Monomial,
+  // The toe climbs past the marks that are below this one.
+  first_mark_after_toe: Int,
 } where steps > 0 and curve.has_usable_exponent()
-  claim @weight.value() == exact_weight(@curve, @steps)
 
 pub fn Ruler.new(curve: Curve, steps: Size) -> Ruler {
   require steps > 0, curve.has_usable_exponent()
 
-  Ruler { curve, steps, weight: weight(curve, Integer.from_int(steps)) }
+  Ruler {
+    curve,
+    steps,
+    past_toe: Monomial { weight: Power(Integer.from_int(curve.toe_end.denominator)) },
+    toe_end: Power(Integer.from_int(curve.toe_end.numerator)),
+    on_toe: Monomial { weight: Power(product(curve.toe_slope.numerator, steps)) },
+    on_power: power_part(curve, Integer.from_int(steps)),
+    first_mark_after_toe: first_mark_after_toe(curve, steps),
+  }
 }
 
 // Returns the first float at which the curve has reached a mark. Every curve ends at 1, so white
@@ -31,8 +43,8 @@ pub fn Ruler.first_float_at(self, mark: Size) -> Bits {
   claim result == white_bits or has_reached(@curve, Light.of_float(result), mark, @steps)
   claim result == 0 or not has_reached(@curve, Light.of_float(result - 1), mark, @steps)
 
-  target = @target(mark)
-  first_passing(0, white_bits, @guess(mark), bits => target.is_reached(Light.of_float(bits)))
+  goal = @goal(mark)
+  first_passing(0, white_bits, @guess(mark), bits => @is_reached(mark, goal, Light.of_float(bits)))
 }
 
 // Returns the float of low..=high that's nearest to where the curve reaches a mark. A tie goes to
@@ -44,78 +56,44 @@ pub fn Ruler.nearest_float_to(self, mark: Size, low: Bits, high: Bits) -> Bits {
   claim result == high or has_reached(@curve, Light.halfway_after(result), mark, @steps)
   claim result == low or not has_reached(@curve, Light.halfway_after(result - 1), mark, @steps)
 
-  target = @target(mark)
-  first_passing(low, high, @guess(mark), bits => target.is_reached(Light.halfway_after(bits)))
+  goal = @goal(mark)
+  first_passing(low, high, @guess(mark), bits => @is_reached(mark, goal, Light.halfway_after(bits)))
 }
 
 // Returns true if the toe climbs past a mark, and the power part then starts below it.
 pub fn Ruler.falls_back_over(self, mark: Size) -> Bool {
-  @toe_passes(mark) and not @power_test(mark).holds_at_fraction(@curve.toe_end)
+  @toe_passes(mark) and not @on_power.reaches_at_fraction(@goal(mark), @curve.toe_end)
 }
 
 // Returns true if the power part starts more than 1 / steps below the top of the toe.
 pub fn Ruler.falls_more_than_a_step(self) -> Bool {
   (top, bottom) = top_of_toe(@curve)
   (numerator, denominator) = (top.mul_int(@steps).sub(bottom), bottom.mul_int(@steps))
-  one_step_down = Inequality {
-    weight: weight(@curve, denominator),
-    degree: u32(@curve.exponent.numerator),
-    goal: goal(@curve, numerator, denominator),
-  }
-
-  not one_step_down.holds_at_fraction(@curve.toe_end)
+  offset = @curve.offset
+  base = numerator.mul_int(offset.denominator).add(denominator.mul_int(offset.numerator))
+  not power_part(@curve, denominator).reaches_at_fraction(raised(@curve, base), @curve.toe_end)
 }
 
-// The tests of whether a curve has reached one mark. Where the toe passes the mark, the power part
-// doesn't need one.
-type Target { past_toe: Inequality, on_toe: Inequality, on_power: Inequality? }
-
-fn Ruler.target(self, mark: Size) -> Target {
-  claim every light: Light {
-    result.accepts(light) == has_reached(@curve, light, mark, @steps)
+// Takes the mark's goal too, so that a search only works it out once.
+fn Ruler.is_reached(self, mark: Size, goal: Power, light: Light) -> Bool {
+  if not @past_toe.reaches(@toe_end, light) {
+    return @on_toe.reaches(Power(product(mark, @curve.toe_slope.denominator)), light)
   }
 
-  (slope, end) = (@curve.toe_slope, @curve.toe_end)
-  Target {
-    past_toe: Inequality {
-      weight: Integer.from_int(end.denominator),
-      degree: 1,
-      goal: Integer.from_int(end.numerator),
-    },
-    on_toe: Inequality {
-      weight: product(slope.numerator, @steps),
-      degree: 1,
-      goal: product(mark, slope.denominator),
-    },
-    on_power: if @toe_passes(mark) { none } else { @power_test(mark) },
-  }
-}
-
-spec fn Target.accepts(self, light: Light) -> Bool {
-  if not @past_toe.is_true_at(light) { return @on_toe.is_true_at(light) }
-  if @on_power is some(on_power) { on_power.is_true_at(light) } else { true }
-}
-
-fn Target.is_reached(self, light: Light) -> Bool {
-  claim result == @accepts(light)
-
-  if not @past_toe.holds_at(light) { return @on_toe.holds_at(light) }
-  on_power = @on_power else return true
-  on_power.holds_at(light)
+  @toe_passes(mark) or @on_power.reaches(goal, light)
 }
 
 fn Ruler.toe_passes(self, mark: Size) -> Bool {
-  if mark == 0 { return @curve.toe_end.numerator > 0 }
-  (top, bottom) = top_of_toe(@curve)
-  top.mul_int(@steps).compare(bottom.mul_int(mark)) > 0
+  if mark == 0 { @curve.toe_end.numerator > 0 } else { mark < @first_mark_after_toe }
 }
 
-fn Ruler.power_test(self, mark: Size) -> Inequality {
-  Inequality {
-    weight: @weight,
-    degree: u32(@curve.exponent.numerator),
-    goal: goal(@curve, Integer.from_int(mark), Integer.from_int(@steps)),
-  }
+// Returns the right side of the power part's inequality.
+fn Ruler.goal(self, mark: Size) -> Power {
+  claim result.value() == exact_goal(@curve, mark, @steps)
+
+  offset = @curve.offset
+  base = i128(mark) * offset.denominator + i128(@steps) * offset.numerator
+  raised(@curve, Integer.from_i128(base))
 }
 
 // Estimates the bits of the light at a mark. It only tells the search where to start, so its
@@ -128,22 +106,29 @@ fn Ruler.guess(self, mark: Size) -> Int {
   F32(((signal + offset) / (1.0 + offset)).pow(1.0 / @curve.exponent.approximate())).bits()
 }
 
-fn weight(curve: Curve, denominator: Integer) -> Integer {
-  claim result.value() == exact_weight(curve, denominator.value())
+// Returns the left side of the power part's inequality, for signals with this denominator.
+fn power_part(curve: Curve, denominator: Integer) -> Monomial {
+  claim result.weight.value() == exact_weight(curve, denominator.value())
 
   scale = Integer.from_int(curve.offset.numerator).add_int(curve.offset.denominator)
-  scale.mul(denominator).pow(curve.exponent.denominator)
+  Monomial {
+    weight: Power(scale.mul(denominator), u32(curve.exponent.denominator)),
+    degree: u32(curve.exponent.numerator),
+  }
 }
 
-fn goal(curve: Curve, numerator: Integer, denominator: Integer) -> Integer {
-  claim result.value() == exact_goal(curve, numerator.value(), denominator.value())
-
-  base =
-    numerator.mul_int(curve.offset.denominator).add(denominator.mul_int(curve.offset.numerator))
-
+fn raised(curve: Curve, take base: Integer) -> Power {
   // Any light reaches a signal that's below the curve's start, but an even power would hide the
   // sign.
-  if base.sign() < 0 { Integer.from_int(0) } else { base.pow(curve.exponent.denominator) }
+  if base.negative { return Power(Integer.from_int(0)) }
+  Power(base, u32(curve.exponent.denominator))
+}
+
+fn first_mark_after_toe(curve: Curve, steps: Size) -> Int {
+  (top, bottom) = top_of_toe(curve)
+  if top.sign() <= 0 { return 0 }
+  last = top.mul_int(steps).sub_int(1).div_rem_floor(bottom) else panic("denominators aren't 0")
+  last.quotient.add_int(1).to_int() else Int.max_value()  // That toe passes every mark.
 }
 
 // Returns the numerator and the denominator of the signal where the toe ends.
@@ -152,7 +137,7 @@ fn top_of_toe(curve: Curve) -> (Integer, Integer) {
   (product(slope.numerator, end.numerator), product(slope.denominator, end.denominator))
 }
 
-fn product(a: Int, b: Int) -> Integer { Integer.from_int(a).mul_int(b) }
+fn product(a: Int, b: Int) -> Integer { Integer.from_i128(i128(a) * b) }
 
 // Whether the curve gets to the signal n/d at this light or before it.
 pub spec fn has_reached(curve: Curve, light: Light, n: Int, d: Int) -> Bool {
