@@ -1,33 +1,41 @@
 // Finds a float's level from its leading bits.
 //
-// The floats from the last black one up to white are cut into buckets of 2^shift each, which are
-// small enough that at most one level starts inside any of them. A bucket's entry has the level of
-// its first float above the low `shift` bits. Those bits count the floats at its end that have the
-// next level. Adding a float's position in the bucket then carries into the level just when the
-// float is past the boundary, and that addition is the whole correction step.
+// Those bits choose a bucket (layout.stet). The top half of the bucket's entry is the level of its
+// first float. If another level starts inside the bucket, the bottom half is set so that adding a
+// float's low bits carries into the level just when the float is past that boundary. That addition
+// is the whole correction step.
 //
-// Two boundaries can be as close as neighboring floats, and parting those could take gigabytes. So
-// the number of buckets is limited, and one that still has several boundaries is marked as crowded.
-// Its floats are searched for.
+// A bucket that has several boundaries is crowded. Its floats are searched for.
 import ./exact { white_bits }
+import ./layout { Layout, max_shift }
 
-// At the usual bit depths, this leaves a smooth curve with a gamma of 1 to 3 no crowded buckets.
-const max_buckets_per_level = 32
+const one_level = 1 << max_shift
 
-const crowded: u32 = 1 << 31
+type LowBits = u32 where it < one_level
 
-const block_size = 32
+// A row is encoded a block at a time. Loading a bucket's number just after a vector instruction has
+// stored it is slow, so each block's buckets are found a little ahead, and wait in a ring.
+const block_size = 16
+const lead = 2 * block_size
+const ring_size = 4 * block_size
 
-type Shift = Int where 0 <= it <= 30
+type Ring {
+  buckets: [u32; ring_size] = [0; ring_size],
+  lows: [LowBits; ring_size] = [0; ring_size],
+}
 
 pub type Buckets {
   // The bits of each level's first float.
   pub readonly starts: List<u32>,
-  // The bits of the last float in level 0, which is the first float of the first bucket.
-  origin: u32,
-  shift: Shift,
+  layout: Layout,
   entries: List<u32>,
+  // The floats of any crowded buckets are in this range of bits.
+  crowd_start: u32,
+  crowd_end: u32,
 }
+  where entries.size == layout.bucket_count
+    and 2 <= starts.size <= 0x1_0000
+    and entries.all(entry => entry <= (starts.size - 1) * one_level)
 
 // Takes the bits of each level's first float.
 pub fn Buckets.new(take starts: List<u32>) -> Buckets {
@@ -36,100 +44,126 @@ pub fn Buckets.new(take starts: List<u32>) -> Buckets {
 
   claim result.starts == old starts
 
-  origin = starts[1] - 1
-  shift = choose_shift(starts, origin)
-  var entries = List<u32>(), level = 0
-  for first in Int(origin)..=white_bits by 1 << shift {
-    end = first + (1 << shift)
+  layout = Layout(starts)
+  var entries = List<u32>(), level = 0, crowd_start = 0, crowd_end = 0
+  entries.reserve(layout.bucket_count)
+  layout.each_bucket((first, end) => {
     while starts.get(level + 1) is some(next) and next <= first { level += 1 }
-    entries.push(
-      if starts.get(level + 2) is some(second) and second < end {
-        crowded
-      } else if starts.get(level + 1) is some(next) and next < end {
-        u32((level << shift) + (end - next))
-      } else {
-        u32(level << shift)
-      }
-    )
-  }
-
-  Buckets { starts, origin, shift, entries }
-}
-
-// Returns the size of the largest buckets that aren't crowded, or else of the smallest that are
-// allowed.
-fn choose_shift(starts: [u32], origin: u32) -> Shift {
-  // An entry needs room for a level between its low bits and the mark for crowding.
-  var shift = 31 - u32(starts.size - 1).bit_width()
-  while has_crowding(starts, origin, shift) {
-    if (white_bits - origin) >> (shift - 1) >= max_buckets_per_level * starts.size { break }
-    shift -= 1
-  }
-
-  shift
-}
-
-fn has_crowding(starts: [u32], origin: u32, shift: Shift) -> Bool {
-  for level in 1..starts.size - 1 {
-    // A bucket is crowded if it has the floats on both sides of a level.
-    if (starts[level] - 1 - origin) >> shift == (starts[level + 1] - origin) >> shift {
-      return true
+    var entry = level * one_level
+    if starts.get(level + 1) is some(next) and next < end { entry += one_level - next % one_level }
+    entries.push(u32(entry))
+    if starts.get(level + 2) is some(second) and second < end {
+      if crowd_end == 0 { crowd_start = first }
+      crowd_end = end
     }
-  }
+  })
 
-  false
+  Buckets { starts, layout, entries, crowd_start: u32(crowd_start), crowd_end: u32(crowd_end) }
 }
 
 // Returns a float's level. NaN and negative light are black, and light above 1 is white.
 pub inline fn Buckets.level(self, light: F32) -> u16 {
-  position = @position(light)
-  entry = @entries[position >> @shift]
-  if entry == crowded { @search(position) } else { u16(@correct(entry, position)) }
+  // Each of these is one instruction, and the first takes care of NaN.
+  black = F32.from_bits(@layout.origin)
+  raised = if light > black { light } else { black }
+  bits = (if raised < 1.0 { raised } else { F32(1.0) }).bits()
+  bucket = if @layout.is_uniform { @layout.uniform_bucket(bits) } else { @layout.bucket(bits) }
+  level = u16(correct(@entries[bucket], bits % one_level))
+  if @may_be_crowded(bits) { @search(bits, level) } else { level }
 }
 
 // Sets each item of `levels` to its light's level. `narrow` converts a level to the row's type.
 pub inline fn Buckets.fill<T: Plain>(self, lights: [F32], edit levels: [T], narrow: fn(u32) -> T) {
   require levels.size == lights.size
 
-  // Each step has a loop of its own, so that all but the lookup become vector instructions.
-  var positions = [u32(0); block_size]
-  var indexes = [u32(0); block_size]
-  var entries = [u32(0); block_size]
-  var at: Size = 0
-  while at + block_size <= lights.size {
-    for k in 0..block_size {
-      positions[k] = @position(lights[at + k])
-      indexes[k] = positions[k] >> @shift
-    }
-
-    for k in 0..block_size { entries[k] = @entries[indexes[k]] }
-    var marks = u32(0)
-    for k in 0..block_size { marks |= entries[k] }
-    if marks & crowded == 0 {
-      for k in 0..block_size { levels[at + k] = narrow(@correct(entries[k], positions[k])) }
-    } else {
-      for i in at..at + block_size { levels[i] = narrow(@level(lights[i])) }
-    }
-
-    at += block_size
+  if lights.size < block_size {
+    for i, light in lights { levels[i] = narrow(@level(light)) }
+    return
   }
 
-  for i in at..lights.size { levels[i] = narrow(@level(lights[i])) }
+  if @layout.is_uniform {
+    @fill_blocks(lights, edit levels, narrow, is_uniform: true)
+  } else {
+    @fill_blocks(lights, edit levels, narrow, is_uniform: false)
+  }
+
+  if @crowd_end == 0 { return }
+  for i, light in lights {
+    if @may_be_crowded(bits_of(light)) { levels[i] = narrow(@level(light)) }
+  }
 }
 
-// Counts the floats from the origin to this light, once it's been brought into the buckets' range.
-inline fn Buckets.position(self, light: F32) -> u32 {
-  // Each of these is one instruction, and the first takes care of NaN.
-  black = F32.from_bits(@origin)
-  raised = if light > black { light } else { black }
-  clamped = if raised < 1.0 { raised } else { F32(1.0) }
-  clamped.bits() - @origin
+// Encodes a row as if no bucket were crowded. The last block overlaps the one before it.
+inline fn Buckets.fill_blocks<T: Plain>(
+  self,
+  lights: [F32],
+  edit levels: [T],
+  narrow: fn(u32) -> T,
+  is_uniform: Bool,
+) {
+  require levels.size == lights.size, lights.size >= block_size
+
+  var ring = Ring {}
+  @find_buckets(lights, 0, edit ring, is_uniform)
+  @find_buckets(lights, block_size, edit ring, is_uniform)
+  for block in 0..lights.size by block_size {
+    invariant ring.buckets.all(bucket => bucket < @entries.size)
+
+    @find_buckets(lights, block + lead, edit ring, is_uniform)
+    (at, slot) = (min(block, lights.size - block_size), slot_of(block))
+    var entries = [u32(0); block_size]
+    for k in 0..block_size {
+      invariant entries.all(entry => entry <= (@starts.size - 1) * one_level)
+
+      entries[k] = @entries[ring.buckets[slot + k]]
+    }
+
+    for k in 0..block_size {
+      levels[at + k] = narrow(correct(entries[k], ring.lows[slot + k]))
+    }
+  }
 }
 
-inline fn Buckets.correct(self, entry: u32, position: u32) -> u32 {
-  (entry + (position & ((u32(1) << @shift) - 1))) >> @shift
+inline fn Buckets.find_buckets(
+  self,
+  lights: [F32],
+  block: Size,
+  edit ring: Ring,
+  is_uniform: Bool,
+) {
+  require lights.size >= block_size
+  proved require ring.buckets.all(bucket => bucket < @entries.size)
+
+  (at, slot) = (min(block, lights.size - block_size), slot_of(block))
+  for k in 0..block_size {
+    invariant ring.buckets.all(bucket => bucket < @entries.size)
+
+    bits = bits_of(lights[at + k])
+    ring.lows[slot + k] = bits % one_level
+    bucket = if is_uniform { @layout.uniform_bucket(bits) } else { @layout.bucket(bits) }
+
+    // Light that's out of range gets the first bucket's level or the last's, whatever its low bits.
+    ring.buckets[slot + k] = u32(bucket.clamp(0, i32(@entries.size - 1)))
+  }
 }
 
-fn Buckets.search(self, position: u32) -> u16 {
-  u16(@starts.partition_point(start => start <= @origin + position) - 1)
+// Returns where the block that starts at this place in a row waits in the ring.
+inline fn slot_of(block: Size) -> Size { block & (ring_size - block_size) }
+
+// Returns a float's bits, or 0 for NaN and negative light.
+inline fn bits_of(light: F32) -> u32 {
+  (if light > 0.0 { light } else { F32(0.0) }).bits()
+}
+
+inline fn correct(entry: u32, low: LowBits) -> u32 { (entry + low) / one_level }
+
+inline fn Buckets.may_be_crowded(self, bits: u32) -> Bool {
+  bits < @crowd_end and bits >= @crowd_start
+}
+
+// Returns the level of a float that's known to have reached `least`.
+fn Buckets.search(self, bits: u32, least: u16) -> u16 {
+  later = @starts[Int(least) + 1..]
+  if later.is_empty() or later[0] > bits { return least }
+  least + u16(later.partition_point(start => start <= bits))
 }

@@ -26,7 +26,8 @@ fn starts_with(gaps: [Gap]) -> List<u32> {
 // Returns the floats on both sides of each boundary and of each bucket's edge, and the odd ones.
 fn Buckets.telling_lights(self) -> List<F32> {
   var lights: List<F32> = [-0.0, -0.5, 1.0, 1.5, F32.infinity(), -F32.infinity(), F32.nan()]
-  edges = List.filled_by(@entries.size + 1, bucket => @origin + u32(bucket << @shift))
+  var edges: List<u32> = [@layout.origin]
+  @layout.each_bucket((_, end) => edges.push(u32(end)))
   for bits in @starts + edges {
     lights.extend([F32.from_bits(bits), F32.from_bits(bits).nextafter(-1.0)])
   }
@@ -40,7 +41,7 @@ test "buckets agree with the plain version, however the boundaries lie" (
 ) {
   starts = starts_with(gaps)
   buckets = Buckets(starts)
-  expect buckets.entries.size <= 32 * starts.size
+  expect buckets.entries.size <= max(32 * starts.size, (white_bits >> max_shift) + 1)
   lights = buckets.telling_lights() + others
   var row = List.filled(lights.size, u32(0))
   buckets.fill(lights, edit row, level => level)
@@ -56,7 +57,7 @@ test "the most levels, on neighboring floats at both ends of the range" {
     level => u32(if level < 100 { level } else { white_bits - 65_535 + level }),
   )
   buckets = Buckets(starts)
-  expect buckets.entries.has(crowded) and buckets.entries.size <= 32 * 65_536
+  expect buckets.crowd_end > 0 and buckets.entries.size <= 32 * 65_536
   for level, start in starts { expect buckets.level(F32.from_bits(start)) == level }
   expect buckets.level(0.5) == 99
 }
@@ -72,6 +73,33 @@ test "8-bit sRGB takes under 7 KB of buckets" {
 test "ordinary curves never need the search" {
   gammas = List.filled_by(11, n => Curve { exponent: Fraction(5, 5 + n) })
   for curve in gammas + [Curve.srgb(), Curve.bt709(), Curve.prophoto(), Curve.lightness()] {
-    expect not buckets_for(curve, 255).entries.has(crowded)
+    expect buckets_for(curve, 255).crowd_end == 0
+  }
+}
+
+// Returns the boundaries of a pure power, more quickly than Levels would and less exactly.
+fn rough_starts(gamma: F64, max_level: Size) -> List<u32> {
+  List.filled_by(max_level + 1, level => {
+    F32((max(F64(level) - 0.5, 0.0) / F64(max_level)).pow(gamma)).bits()
+  })
+}
+
+test "zones part 16-bit levels in under 800 KB" {
+  buckets = Buckets(rough_starts(each(1.0, 1.8, 2.2, 3.0), 65_535))
+  expect buckets.crowd_end == 0 and 4 * buckets.entries.size < 800_000
+}
+
+test "rows of every short length agree with the plain version, with zones and without" {
+  max_level = each(100, 1000)
+  starts = rough_starts(2.2, max_level)
+  buckets = Buckets(starts)
+  expect buckets.layout.is_uniform == (max_level == 100)
+  odd: List<F32> = [F32.nan(), -1.0, 1e-45, 1e-20, 1.001, 3.0, 1e30, F32.infinity()]
+  lights = List.filled_by(2 * ring_size, i => if i % 3 == 0 { odd[i % 8] } else { F32(i) / 128.0 })
+  expected = lights.map(light => u32(plain_level(starts, light)))
+  for size in 0..=lights.size {
+    var row = List.filled(size, u32.max_value())
+    buckets.fill(lights[..size], edit row, level => level)
+    expect row == expected[..size]
   }
 }

@@ -1,0 +1,116 @@
+// Cuts the floats from black to white into buckets, by their leading bits.
+//
+// A bucket has 2^shift floats, and should be small enough that at most one level starts inside it.
+// Boundaries are usually much closer in bright light than in dark. So the floats are first divided
+// into zones by their top byte, which stands for two octaves, and each zone has its own shift. The
+// darkest zone goes all the way down to 0.
+import ./exact { white_bits }
+
+// The floats of a bucket differ only in this many bits, or fewer.
+pub const max_shift = 16
+const min_shift = 2
+
+// Eight numbers fit in a vector, where looking one up takes a single instruction.
+const zone_count = 8
+const zone_shift = 24
+const white_top_byte = white_bits >> zone_shift
+const darkest_top_byte = white_top_byte - (zone_count - 1)
+
+// One shift for all zones is faster, as long as the buckets fit in the processor's first cache.
+const max_uniform_buckets = 8192
+
+// Two boundaries can be as close as neighboring floats, and parting those could take gigabytes. At
+// the usual bit depths, this is enough for a smooth curve with a gamma of 1 to 3.
+const max_buckets_per_level = 32
+
+type Shift = u32 where min_shift <= it <= max_shift
+type Shifts = [Shift; zone_count]
+
+// What to subtract from a float's leading bits to get its bucket.
+type Base = i32 where -white_bits <= it <= white_bits
+
+pub type Layout {
+  // The bits of the first bucket's first float.
+  pub readonly origin: u32,
+  shifts: Shifts,
+  bases: [Base; zone_count],
+  pub readonly is_uniform: Bool,
+  pub readonly bucket_count: Size,
+} where 1 <= bucket_count <= white_bits
+
+// Takes the bits of each level's first float.
+pub fn Layout.new(starts: [u32]) -> Layout {
+  // Darker light is looked up in the first bucket, so that one has to be all black, or start at 0.
+  origin = max(Int(starts[1] >> max_shift) - 1, 0) << max_shift
+  shifts = choose_shifts(starts, origin)
+  var bases: [Base; zone_count] = [0; zone_count], bucket_count = 0
+  for zone, shift in shifts {
+    (from, to) = leading_bits(zone, shift, origin)
+    bases[zone] = i32(from - bucket_count)
+    bucket_count += to - from
+  }
+
+  is_uniform = shifts.all(shift => shift == shifts[0])
+  Layout { origin: u32(origin), shifts, bases, is_uniform, bucket_count }
+}
+
+// Returns the shifts of the largest buckets that part all the boundaries, or else of the smallest
+// that are allowed.
+fn choose_shifts(starts: [u32], origin: Size) -> Shifts {
+  var shifts: Shifts = [max_shift; zone_count]
+  for level in 1..starts.size - 1 {
+    // The floats on either side of a level need different leading bits.
+    (below, above) = (starts[level] - 1, starts[level + 1])
+    edit shift = shifts[zone_of(above)]
+    shift = u32(((below ^ above).bit_width() - 1).clamp(min_shift, shift))
+  }
+
+  finest = shifts.min() else never
+  if (white_bits - origin) >> finest < max_uniform_buckets { return [finest; zone_count] }
+
+  for least in finest + 1..=max_shift {
+    if count_buckets(shifts, origin) <= max_buckets_per_level * starts.size { break }
+    for edit shift in shifts { shift = max(shift, least) }
+  }
+
+  shifts
+}
+
+fn count_buckets(shifts: Shifts, origin: Size) -> Int {
+  var count = 0
+  for zone, shift in shifts {
+    (from, to) = leading_bits(zone, shift, origin)
+    count += to - from
+  }
+
+  count
+}
+
+// Returns the range of leading bits that a zone has buckets for. White starts the last bucket of
+// all.
+fn leading_bits(zone: Size, shift: Shift, origin: Size) -> (Int, Int) {
+  start = if zone == 0 { 0 } else { (darkest_top_byte + zone) << zone_shift }
+  end = min((darkest_top_byte + zone + 1) << zone_shift, white_bits + (1 << shift))
+  (max(start, origin) >> shift, max(end, origin) >> shift)
+}
+
+// Calls `visit` on each bucket in order, with the bits of its first float and of the one after it.
+pub inline fn Layout.each_bucket(self, visit: fn(Int, Int)) {
+  for zone, shift in @shifts {
+    (from, to) = leading_bits(zone, shift, @origin)
+    for leading in from..to { visit(leading << shift, (leading + 1) << shift) }
+  }
+}
+
+// Returns the bucket of a float that isn't negative. It's out of range if the float is.
+pub inline fn Layout.bucket(self, bits: u32) -> i32 {
+  zone = zone_of(bits)
+  i32(bits >> @shifts[zone]) - @bases[zone]
+}
+
+// The same as `bucket`, for a layout that's uniform.
+pub inline fn Layout.uniform_bucket(self, bits: u32) -> i32 { i32(bits >> @shifts[0]) - @bases[0] }
+
+inline fn zone_of(bits: u32) -> u32 {
+  min((bits >> zone_shift).saturating_sub(darkest_top_byte), zone_count - 1)
+}
