@@ -13,6 +13,7 @@ import ./buckets { Buckets }
 import ./curve as curves
 import ./fraction
 import ./levels as placing
+import ./palette { Palette, prefetch_start }
 
 // A straight toe and then a power, such as `Curve.srgb()`. Its numbers are exact Fractions.
 pub type Curve = curves.Curve
@@ -35,8 +36,8 @@ NoSuchLevel is Shown {
 }
 
 // Converts in both directions, for one curve and one number of levels.
-pub type Table { pub readonly max_level: MaxLevel, buckets: Buckets, lights: List<F32> }
-  where lights.size == max_level + 1 and buckets.starts.size == lights.size
+pub type Table { pub readonly max_level: MaxLevel, buckets: Buckets, palette: Palette }
+  where palette.lights.size == max_level + 1 and buckets.starts.size == max_level + 1
 
 // Builds a table whose levels run from 0 to max_level, which is 255 for 8 bits.
 pub fn Table.new(curve: Curve, max_level: MaxLevel) -> Table fails Refusal {
@@ -54,7 +55,9 @@ pub fn Table.new(curve: Curve, max_level: MaxLevel) -> Table fails Refusal {
   // Each level decodes to a float between its own boundaries.
   claim if succeeds {
     every level in 1..=max_level {
-      result.lights[level - 1].bits() < result.buckets.starts[level] <= result.lights[level].bits()
+      result.palette.lights[level - 1].bits()
+        < result.buckets.starts[level]
+        <= result.palette.lights[level].bits()
     }
   }
 
@@ -62,7 +65,7 @@ pub fn Table.new(curve: Curve, max_level: MaxLevel) -> Table fails Refusal {
   Table {
     max_level,
     buckets: Buckets(levels.starts.map(bits => u32(bits))),
-    lights: levels.lights.map(bits => F32.from_bits(u32(bits))),
+    palette: Palette(levels.lights.map(bits => F32.from_bits(u32(bits)))),
   }
 }
 
@@ -75,7 +78,7 @@ pub fn Table.decode(self, level: u16) -> F32 fails NoSuchLevel {
   claim fails == (level > @max_level)
 
   @check(level)
-  @lights[level]
+  @palette.lights[level]
 }
 
 // Returns a level's lower boundary, which is the first float from 0 up that encodes to it.
@@ -116,10 +119,19 @@ pub simd fn Table.decode_row(self, levels: [u16], edit lights: [F32]) fails NoSu
     every i, level in levels { identical(lights[i], @decode(level)) }
   }
 
-  var highest = u16(0)
-  for level in levels { highest = max(highest, level) }
-  @check(highest)
-  for i, level in levels { lights[i] = @lights[level] }
+  prefetch_start(levels, item_bytes: 2)
+  if @max_level < u16.max_value() {
+    var highest = u16(0)
+    for i, level in levels {
+      invariant every j in 0..i { levels[j] <= highest }
+
+      highest = max(highest, level)
+    }
+
+    @check(highest)
+  }
+
+  @palette.fill(levels, edit lights, item_bytes: 2, widen: level => level)
 }
 
 // The same as `decode_row`, for levels that are stored in bytes.
@@ -133,12 +145,21 @@ pub simd fn Table.decode_bytes(self, levels: [u8], edit lights: [F32]) fails NoS
     every i, level in levels { identical(lights[i], @decode(level)) }
   }
 
-  var highest = u8(0)
-  for level in levels { highest = max(highest, level) }
-  @check(highest)
-  for i, level in levels { lights[i] = @lights[level] }
+  prefetch_start(levels, item_bytes: 1)
+  if @max_level < u8.max_value() {
+    var highest = u8(0)
+    for i, level in levels {
+      invariant every j in 0..i { levels[j] <= highest }
+
+      highest = max(highest, level)
+    }
+
+    @check(highest)
+  }
+
+  @palette.fill(levels, edit lights, item_bytes: 1, widen: level => u16(level))
 }
 
-fn Table.check(self, level: u16) fails NoSuchLevel {
+inline fn Table.check(self, level: u16) fails NoSuchLevel {
   if level > @max_level { fail NoSuchLevel { level, max_level: @max_level } }
 }

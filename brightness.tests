@@ -122,6 +122,32 @@ test "a row of any length encodes as its pixels do" (odd_lights: List<F32>, size
   expect row == bytes.map(level => u16(level))
 }
 
+test "a row of any length decodes as its pixels do" (raw: List<u8>, size: u8, top: FewLevels) {
+  for table in [srgb8, Table(Curve.lightness(), top)] {
+    ramp = List.filled_by(size, i => u8(255 - i))
+    bytes = (raw + ramp + raw).map(level => u8(Int(level) % (table.max_level + 1)))
+    expected = bytes.map(level => table.decode(level))
+    var from_bytes = List.filled(bytes.size, F32(9.0)), from_row = List.filled(bytes.size, F32(9.0))
+    table.decode_bytes(bytes, edit from_bytes)
+    table.decode_row(bytes.map(level => u16(level)), edit from_row)
+    expect from_bytes == expected and from_row == expected
+  }
+}
+
+test "a level that's too high is found anywhere in a row" {
+  table = Table(Curve.srgb(), 63)
+  size = each(1, 15, 16, 31, 32, 33, 63, 64, 65, 130)
+  var lights = List.filled(size, F32(9.0))
+  for at in 0..size {
+    bytes = List.filled_by(size, i => u8(if i == at { 64 } else { 63 }))
+    row = bytes.map(level => u16(level))
+    expect table.decode_bytes(bytes, edit lights) fails NoSuchLevel { level: 64, max_level: 63 }
+    expect table.decode_row(row, edit lights) fails NoSuchLevel { level: 64, max_level: 63 }
+  }
+
+  expect lights.all(light => light == 9.0)
+}
+
 test "a row of bytes survives a round trip" {
   original = List.filled_by(256, i => u8(i))
   var lights = List.filled(256, F32(9.0)), bytes = List.filled(256, u8(9))

@@ -33,7 +33,7 @@ pub type Buckets {
   crowd_start: u32,
   crowd_end: u32,
 }
-  where entries.size == layout.bucket_count
+  where 1 <= entries.size <= white_bits
     and 2 <= starts.size <= 0x1_0000
     and entries.all(entry => entry <= (starts.size - 1) * one_level)
 

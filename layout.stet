@@ -36,7 +36,7 @@ pub type Layout {
   bases: [Base; zone_count],
   pub readonly is_uniform: Bool,
   pub readonly bucket_count: Size,
-} where 1 <= bucket_count <= white_bits
+}
 
 // Takes the bits of each level's first float.
 pub fn Layout.new(starts: [u32]) -> Layout {
