@@ -157,7 +157,7 @@ pub simd fn Table.decode_bytes(self, levels: [u8], edit lights: [F32]) fails NoS
     @check(highest)
   }
 
-  @palette.fill(levels, edit lights, item_bytes: 1, widen: level => u16(level))
+  @palette.fill_bytes(levels, edit lights)
 }
 
 inline fn Table.check(self, level: u16) fails NoSuchLevel {

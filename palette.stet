@@ -1,4 +1,5 @@
 // Looks up the light of each level in a row.
+import ./planes { Planes, wide_block_size }
 
 const block_size = 16
 
@@ -6,12 +7,18 @@ const block_size = 16
 const line_bytes = 64
 const lines_ahead = 24
 
-pub type Palette { pub readonly lights: List<F32> }
+// Levels that fit in a byte have their lights in planes too.
+pub type Palette { pub readonly lights: List<F32>, planes: Box<Planes>? }
+  where if planes is some(same) {
+    lights.size <= 256
+      and every level, light in lights { same.light(u8(level)).bits() == light.bits() }
+  }
 
 pub fn Palette.new(take lights: List<F32>) -> Palette {
   claim identical(result.lights, old lights)
 
-  Palette { lights }
+  planes = if lights.size <= 256 { Box.of(Planes(lights)) } else { none }
+  Palette { lights, planes }
 }
 
 // Asks for the start of a row all at once. Rows tend to come from a picture that's too large for
@@ -41,8 +48,26 @@ pub inline fn Palette.fill<T: Plain>(
   for block in 0..levels.size by block_size {
     at = min(block, levels.size - block_size)
     levels.prefetch(at + lines_ahead * line_bytes / item_bytes)
-    var found = [F32(0.0); block_size]
-    for k in 0..block_size { found[k] = @lights[widen(levels[at + k])] }
-    for k in 0..block_size { row[at + k] = found[k] }
+    for k in 0..block_size { row[at + k] = @lights[widen(levels[at + k])] }
   }
+}
+
+// The same as `fill`, but faster for bytes where there's AVX-512.
+pub inline fn Palette.fill_bytes(self, levels: [u8], edit row: [F32]) {
+  require row.size == levels.size
+  proved require levels.all(level => level < @lights.size)
+
+  claim same as Palette.plain_fill_bytes
+
+  if has_avx512() and levels.size >= wide_block_size and @planes is some(planes) {
+    planes.fill(levels, edit row, prefetch_distance: lines_ahead * line_bytes)
+  } else {
+    @fill(levels, edit row, item_bytes: 1, widen: level => u16(level))
+  }
+}
+
+fn Palette.plain_fill_bytes(self, levels: [u8], edit row: [F32]) {
+  require row.size == levels.size
+
+  for i, level in levels { row[i] = @lights[level] }
 }
