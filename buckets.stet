@@ -67,8 +67,7 @@ pub inline fn Buckets.level(self, light: F32) -> u16 {
   black = F32.from_bits(@layout.origin)
   raised = if light > black { light } else { black }
   bits = (if raised < 1.0 { raised } else { F32(1.0) }).bits()
-  bucket = if @layout.is_uniform { @layout.uniform_bucket(bits) } else { @layout.bucket(bits) }
-  level = u16(correct(@entries[bucket], bits % one_level))
+  level = u16(correct(@entries[@layout.bucket(bits)], bits % one_level))
   if @may_be_crowded(bits) { @search(bits, level) } else { level }
 }
 
@@ -140,7 +139,7 @@ inline fn Buckets.find_buckets(
 
     bits = bits_of(lights[at + k])
     ring.lows[slot + k] = bits % one_level
-    bucket = if is_uniform { @layout.uniform_bucket(bits) } else { @layout.bucket(bits) }
+    bucket = if is_uniform { @layout.uniform_bucket(bits) } else { @layout.zoned_bucket(bits) }
 
     // Light that's out of range gets the first bucket's level or the last's, whatever its low bits.
     ring.buckets[slot + k] = u32(bucket.clamp(0, i32(@entries.size - 1)))

@@ -29,11 +29,15 @@ type Shifts = [Shift; zone_count]
 // What to subtract from a float's leading bits to get its bucket.
 type Base = i32 where -white_bits <= it <= white_bits
 
+data Zone { shift: Shift, base: Base }
+
 pub type Layout {
   // The bits of the first bucket's first float.
   pub readonly origin: u32,
   shifts: Shifts,
   bases: [Base; zone_count],
+  // The same again for each top byte, which saves a single light from working out its zone.
+  zones: [Zone; white_top_byte + 1],
   pub readonly is_uniform: Bool,
   pub readonly bucket_count: Size,
 }
@@ -50,8 +54,13 @@ pub fn Layout.new(starts: [u32]) -> Layout {
     bucket_count += to - from
   }
 
+  var zones = [Zone { shift: shifts[0], base: bases[0] }; white_top_byte + 1]
+  for zone, shift in shifts {
+    zones[darkest_top_byte + zone] = Zone { shift, base: bases[zone] }
+  }
+
   is_uniform = shifts.all(shift => shift == shifts[0])
-  Layout { origin: u32(origin), shifts, bases, is_uniform, bucket_count }
+  Layout { origin: u32(origin), shifts, bases, zones, is_uniform, bucket_count }
 }
 
 // Returns the shifts of the largest buckets that part all the boundaries, or else of the smallest
@@ -102,13 +111,20 @@ pub inline fn Layout.each_bucket(self, visit: fn(Int, Int)) {
   }
 }
 
-// Returns the bucket of a float that isn't negative. It's out of range if the float is.
-pub inline fn Layout.bucket(self, bits: u32) -> i32 {
+// Returns the bucket of a float from the origin to white.
+pub inline fn Layout.bucket(self, bits: u32) -> Int {
+  zone = @zones[bits >> zone_shift]
+  Int(bits >> zone.shift) - zone.base
+}
+
+// The same as `bucket`, for vector code. It takes any float that isn't negative, and its result is
+// out of range if the float is.
+pub inline fn Layout.zoned_bucket(self, bits: u32) -> i32 {
   zone = zone_of(bits)
   i32(bits >> @shifts[zone]) - @bases[zone]
 }
 
-// The same as `bucket`, for a layout that's uniform.
+// The same as `zoned_bucket`, for a layout that's uniform.
 pub inline fn Layout.uniform_bucket(self, bits: u32) -> i32 { i32(bits >> @shifts[0]) - @bases[0] }
 
 inline fn zone_of(bits: u32) -> u32 {

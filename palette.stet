@@ -29,6 +29,12 @@ pub inline fn prefetch_start<T: Plain>(row: [T], item_bytes: Size) {
   row.prefetch(row.size - 1)
 }
 
+// Returns how many items ahead to fetch the rest of a row. What follows a short one isn't wanted.
+inline fn prefetch_distance(size: Size, item_bytes: Size) -> Size {
+  distance = lines_ahead * line_bytes / item_bytes
+  if size > distance { distance } else { 0 }
+}
+
 // Sets each item of `row` to its level's light. `widen` converts a level from its stored type.
 pub inline fn Palette.fill<T: Plain>(
   self,
@@ -44,10 +50,12 @@ pub inline fn Palette.fill<T: Plain>(
     return
   }
 
+  distance = prefetch_distance(levels.size, item_bytes)
+
   // The last block overlaps the one before it.
   for block in 0..levels.size by block_size {
     at = min(block, levels.size - block_size)
-    levels.prefetch(at + lines_ahead * line_bytes / item_bytes)
+    levels.prefetch(at + distance)
     for k in 0..block_size { row[at + k] = @lights[widen(levels[at + k])] }
   }
 }
@@ -60,7 +68,7 @@ pub inline fn Palette.fill_bytes(self, levels: [u8], edit row: [F32]) {
   claim same as Palette.plain_fill_bytes
 
   if has_avx512() and levels.size >= wide_block_size and @planes is some(planes) {
-    planes.fill(levels, edit row, prefetch_distance: lines_ahead * line_bytes)
+    planes.fill(levels, edit row, prefetch_distance(levels.size, item_bytes: 1))
   } else {
     @fill(levels, edit row, item_bytes: 1, widen: level => u16(level))
   }
