@@ -14,6 +14,7 @@ import ./curve as curves
 import ./fraction
 import ./levels as placing
 import ./palette { Palette, prefetch_start }
+import ./search { first_passing }
 
 // A straight toe and then a power, such as `Curve.srgb()`. Its numbers are exact Fractions.
 pub type Curve = curves.Curve
@@ -37,7 +38,7 @@ NoSuchLevel is Shown {
 
 // Converts in both directions, for one curve and one number of levels.
 pub type Table { pub readonly max_level: MaxLevel, buckets: Buckets, palette: Palette }
-  where palette.lights.size == max_level + 1 and buckets.starts.size == max_level + 1
+  where palette.lights.size == max_level + 1 and buckets.max_level == max_level
 
 // Builds a table whose levels run from 0 to max_level, which is 255 for 8 bits.
 pub fn Table.new(curve: Curve, max_level: MaxLevel) -> Table fails Refusal {
@@ -64,8 +65,8 @@ pub fn Table.new(curve: Curve, max_level: MaxLevel) -> Table fails Refusal {
   levels = placing.Levels(curve, max_level)
   Table {
     max_level,
-    buckets: Buckets(levels.starts.map(bits => u32(bits))),
-    palette: Palette(levels.lights.map(bits => F32.from_bits(u32(bits)))),
+    buckets: Buckets(levels.starts),
+    palette: Palette(levels.lights.map(bits => F32.from_bits(bits))),
   }
 }
 
@@ -84,7 +85,16 @@ pub fn Table.decode(self, level: u16) -> F32 fails NoSuchLevel {
 // Returns a level's lower boundary, which is the first float from 0 up that encodes to it.
 pub fn Table.darkest(self, level: u16) -> F32 fails NoSuchLevel {
   @check(level)
-  F32.from_bits(@buckets.starts[level])
+  if @buckets.kept_starts.get(level) is some(start) { return F32.from_bits(start) }
+  if level == 0 { return 0.0 }
+
+  // The boundary is about halfway from the light of the level below to this one's.
+  (low, high) = (Int(@palette.lights[level - 1].bits()), Int(@palette.lights[level].bits()))
+  first = first_passing(low, high, (low + high) / 2, bits => {
+    @encode(F32.from_bits(u32(bits))) == level
+  })
+
+  F32.from_bits(u32(first))
 }
 
 // Encodes each light into the same place in `levels`.

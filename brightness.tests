@@ -44,6 +44,15 @@ test "each standard curve's levels survive a round trip, and change just at thei
   for curve in standard_curves() { expect_consistent(Table(curve, each(1, 255))) }
 }
 
+test "a table knows its boundaries, whether it keeps them or not" {
+  (curve, max_level) = (each(Curve.srgb(), Curve.adobe_rgb()), each(4095, 4096))
+  table = Table(curve, max_level)
+  expect table.buckets.kept_starts.is_empty() == (max_level == 4096)
+  for level, start in placing.Levels(curve, max_level).starts {
+    expect table.darkest(u16(level)).bits() == start
+  }
+}
+
 type Term = Int where 1 <= it <= 12
 type Hundredths = Int where 0 <= it <= 100
 type FewLevels = Int where 1 <= it <= 300

@@ -24,9 +24,15 @@ type Ring {
   lows: [LowBits; ring_size] = [0; ring_size],
 }
 
+// With more levels than this, the boundaries would be a quarter of a large table. They're dropped
+// unless they're needed for searching, since the entries say where they are.
+const max_kept_starts = 4096
+
 pub type Buckets {
-  // The bits of each level's first float.
-  pub readonly starts: List<u32>,
+  pub readonly max_level: u16,
+  // The bits of each level's first float, for claims, and the same again or else nothing.
+  pub readonly starts: ProofOnly<List<u32>>,
+  pub readonly kept_starts: List<u32>,
   layout: Layout,
   entries: List<u32>,
   // The floats of any crowded buckets are in this range of bits.
@@ -34,15 +40,14 @@ pub type Buckets {
   crowd_end: u32,
 }
   where 1 <= entries.size <= white_bits
-    and 2 <= starts.size <= 0x1_0000
-    and entries.all(entry => entry <= (starts.size - 1) * one_level)
+    and entries.all(entry => entry <= Int(max_level) * one_level)
 
 // Takes the bits of each level's first float.
-pub fn Buckets.new(take starts: List<u32>) -> Buckets {
+pub fn Buckets.new(starts: [u32]) -> Buckets {
   require 2 <= starts.size <= 0x1_0000, starts[0] == 0, starts[starts.size - 1] <= white_bits
   proved require every level in 1..starts.size { starts[level - 1] < starts[level] }
 
-  claim result.starts == old starts
+  claim result.starts == starts and result.max_level == starts.size - 1
 
   layout = Layout(starts)
   var entries = List<u32>(), level = 0, crowd_start = 0, crowd_end = 0
@@ -58,7 +63,16 @@ pub fn Buckets.new(take starts: List<u32>) -> Buckets {
     }
   })
 
-  Buckets { starts, layout, entries, crowd_start: u32(crowd_start), crowd_end: u32(crowd_end) }
+  kept_starts: List<u32> = if crowd_end > 0 or starts.size <= max_kept_starts { starts } else { [] }
+  Buckets {
+    max_level: u16(starts.size - 1),
+    starts: proof_only(starts),
+    kept_starts,
+    layout,
+    entries,
+    crowd_start: u32(crowd_start),
+    crowd_end: u32(crowd_end),
+  }
 }
 
 // Returns a float's level. NaN and negative light are black, and light above 1 is white.
@@ -112,7 +126,7 @@ inline fn Buckets.fill_blocks<T: Plain>(
     (at, slot) = (min(block, lights.size - block_size), slot_of(block))
     var entries = [u32(0); block_size]
     for k in 0..block_size {
-      invariant entries.all(entry => entry <= (@starts.size - 1) * one_level)
+      invariant entries.all(entry => entry <= Int(@max_level) * one_level)
 
       entries[k] = @entries[ring.buckets[slot + k]]
     }
@@ -162,7 +176,7 @@ inline fn Buckets.may_be_crowded(self, bits: u32) -> Bool {
 
 // Returns the level of a float that's known to have reached `least`.
 fn Buckets.search(self, bits: u32, least: u16) -> u16 {
-  later = @starts[Int(least) + 1..]
+  later = @kept_starts[Int(least) + 1..]
   if later.is_empty() or later[0] > bits { return least }
   least + u16(later.partition_point(start => start <= bits))
 }

@@ -24,11 +24,11 @@ fn starts_with(gaps: [Gap]) -> List<u32> {
 }
 
 // Returns the floats on both sides of each boundary and of each bucket's edge, and the odd ones.
-fn Buckets.telling_lights(self) -> List<F32> {
+fn Buckets.telling_lights(self, starts: [u32]) -> List<F32> {
   var lights: List<F32> = [-0.0, -0.5, 1.0, 1.5, F32.infinity(), -F32.infinity(), F32.nan()]
   var edges: List<u32> = [@layout.origin]
   @layout.each_bucket((_, end) => edges.push(u32(end)))
-  for bits in @starts + edges {
+  for bits in starts + edges {
     lights.extend([F32.from_bits(bits), F32.from_bits(bits).nextafter(-1.0)])
   }
 
@@ -42,7 +42,7 @@ test "buckets agree with the plain version, however the boundaries lie" (
   starts = starts_with(gaps)
   buckets = Buckets(starts)
   expect buckets.entries.size <= max(32 * starts.size, (white_bits >> max_shift) + 1)
-  lights = buckets.telling_lights() + others
+  lights = buckets.telling_lights(starts) + others
   var row = List.filled(lights.size, u32(0))
   buckets.fill(lights, edit row, level => level)
   for i, light in lights {
@@ -62,9 +62,7 @@ test "the most levels, on neighboring floats at both ends of the range" {
   expect buckets.level(0.5) == 99
 }
 
-fn buckets_for(curve: Curve, max_level: Int) -> Buckets {
-  Buckets(Levels(curve, max_level).starts.map(bits => u32(bits)))
-}
+fn buckets_for(curve: Curve, max_level: Int) -> Buckets { Buckets(Levels(curve, max_level).starts) }
 
 test "8-bit sRGB takes under 7 KB of buckets" {
   expect 4 * buckets_for(Curve.srgb(), 255).entries.size < 7000

@@ -28,8 +28,11 @@ Refusal is Shown {
   }
 }
 
+// A float's bits, in half the space of Bits.
+type StoredBits = u32 where it <= white_bits
+
 // Each level's first float, and the float that it decodes to.
-pub type Levels { pub readonly starts: List<Bits>, pub readonly lights: List<Bits> }
+pub type Levels { pub readonly starts: List<StoredBits>, pub readonly lights: List<StoredBits> }
   claim 2 <= @starts.size <= 0x1_0000 and @lights.size == @starts.size and @starts[0] == 0
 
   // A higher level starts at brighter light.
@@ -52,7 +55,8 @@ pub fn Levels.new(curve: Curve, max_level: MaxLevel) -> Levels fails Refusal {
 
   // Level k is at mark 2k, so the boundaries that signals round at are the odd marks.
   ruler = Ruler(curve, 2 * max_level)
-  var starts: List<Bits> = [0]
+  var starts: List<StoredBits> = [0]
+  starts.reserve(max_level)
   for below in 0..max_level {
     invariant starts.size == below + 1 and starts[0] == 0
     invariant every level in 1..starts.size { starts[level - 1] < starts[level] }
@@ -61,14 +65,14 @@ pub fn Levels.new(curve: Curve, max_level: MaxLevel) -> Levels fails Refusal {
     if ruler.falls_back_over(boundary) { fail :doubles_back(:joint) }
     start = ruler.first_float_at(boundary)
     if start <= starts[below] { fail :skips_level(u16(below)) }
-    starts.push(start)
+    starts.push(u32(start))
   }
 
   // Where the curve jumps or is very steep, the float that's nearest to a level's exact light can
   // belong to a neighbor. So the search stays inside the level.
-  lights = List.filled_by(starts.size, level => {
+  lights: List<StoredBits> = List.filled_by(starts.size, level => {
     last = if level == max_level { white_bits } else { starts[level + 1] - 1 }
-    ruler.nearest_float_to(2 * level, starts[level], last)
+    u32(ruler.nearest_float_to(2 * level, starts[level], last))
   })
 
   Levels { starts, lights }
@@ -90,7 +94,7 @@ fn check_shape(curve: Curve) fails Refusal {
 
 // Whether each level starts at a float where the curve has come within half a level of it, and
 // hadn't at the float before.
-spec fn are_exact(starts: [Bits], curve: Curve, max_level: Int) -> Bool {
+spec fn are_exact(starts: [StoredBits], curve: Curve, max_level: Int) -> Bool {
   every level in 1..starts.size {
     is_boundary(starts[level], curve, 2 * level - 1, 2 * max_level)
   }

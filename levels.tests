@@ -1,6 +1,6 @@
 import ./fraction { Fraction }
 
-fn floats(all_bits: [Bits]) -> List<F32> { all_bits.map(bits => F32.from_bits(u32(bits))) }
+fn floats(all_bits: [u32]) -> List<F32> { all_bits.map(bits => F32.from_bits(bits)) }
 
 // A line from black to white, apart from a toe with this slope that ends halfway.
 fn bent_line(slope: Fraction) -> Curve {
