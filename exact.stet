@@ -4,7 +4,7 @@
 // can settle that. Their leading bits nearly always do, so the rest are only worked out for a near
 // tie.
 import big { Integer, power }
-import ./bounds { Bounds }
+import ./bounds { Bounds, power_grows, product_is_between }
 import ./fraction { Fraction }
 
 // The bits of the F32 1.0.
@@ -33,10 +33,14 @@ pub fn Light.halfway_after(bits: Bits) -> Light {
 
 // The long integer base^exponent. It has no bounds if its base is negative.
 pub type Power { base: Integer, exponent: u32, bounds: Bounds? }
+  claim if @bounds is some(bounds) { bounds.has(@value()) }
 
 pub fn Power.new(take base: Integer, exponent: u32 = 1) -> Power {
-  bounds = if base.negative { none } else { Bounds.of(base.magnitude).pow(exponent) }
-  Power { base, exponent, bounds }
+  if base.negative { return Power { base, exponent, bounds: none } }
+  leading = Bounds.of(base.magnitude)
+  proof power_grows(leading.least(), base.value(), exponent)
+  proof power_grows(base.value(), leading.most(), exponent)
+  Power { base, exponent, bounds: leading.pow(exponent) }
 }
 
 pub spec fn Power.value(self) -> Int { power(@base.value(), @exponent) }
@@ -51,9 +55,13 @@ pub fn Monomial.reaches(self, goal: Power, x: Light) -> Bool {
     == (@weight.value() * power(x.mantissa, @degree) >= goal.value() * power(2, x.shift * @degree))
 
   shift = Int(x.shift) * @degree
-  if @weight.bounds is some(weight) and goal.bounds is some(right) {
-    left = weight.mul(Bounds.exactly(x.mantissa).pow(@degree))
-    if left.is_at_least(right.shl(shift)) is some(answer) { return answer }
+  if @weight.bounds is some(weight) and goal.bounds is some(unshifted) {
+    raised = Bounds.exactly(x.mantissa).pow(@degree)
+    proof product_is_between(weight, raised, @weight.value(), power(x.mantissa, @degree))
+    (left, right) = (weight.mul(raised), unshifted.shl(shift))
+    prove left.has(@weight.value() * power(x.mantissa, @degree))
+    prove right.has(goal.value() * power(2, shift))
+    if left.is_at_least(right) is some(answer) { return answer }
   }
 
   @reaches_in_full(goal, x)
@@ -78,4 +86,10 @@ pub fn Monomial.reaches_at_fraction(self, goal: Power, x: Fraction) -> Bool {
   @weight.in_full().mul(top.in_full()).compare(goal.in_full().mul(bottom.in_full())) >= 0
 }
 
-fn Power.times(self, other: Power) -> Bounds? { (try @bounds).mul(try other.bounds) }
+fn Power.times(self, other: Power) -> Bounds? {
+  claim if result is some(product) { product.has(@value() * other.value()) }
+
+  (mine, theirs) = (try @bounds, try other.bounds)
+  proof product_is_between(mine, theirs, @value(), other.value())
+  mine.mul(theirs)
+}

@@ -44,6 +44,9 @@ pub inline fn Palette.fill<T: Plain>(
   widen: pure fn(T) -> u16,
 ) {
   require row.size == levels.size
+  proved require levels.all(level => widen(level) < @lights.size)
+
+  claim every i, level in levels { identical(row[i], @lights[widen(level)]) }
 
   if levels.size < block_size {
     for i, level in levels { row[i] = @lights[widen(level)] }
@@ -53,10 +56,21 @@ pub inline fn Palette.fill<T: Plain>(
   distance = prefetch_distance(levels.size, item_bytes)
 
   // The last block overlaps the one before it.
-  for block in 0..levels.size by block_size {
-    at = min(block, levels.size - block_size)
+  var done: Size = 0
+  while done < levels.size {
+    invariant done <= levels.size
+      and every i in 0..done { identical(row[i], @lights[widen(levels[i])]) }
+    decreases levels.size - done
+
+    at = min(done, levels.size - block_size)
     levels.prefetch(at + distance)
-    for k in 0..block_size { row[at + k] = @lights[widen(levels[at + k])] }
+    for k in 0..block_size {
+      invariant every i in 0..at + k { identical(row[i], @lights[widen(levels[i])]) }
+
+      row[at + k] = @lights[widen(levels[at + k])]
+    }
+
+    done = at + block_size
   }
 }
 

@@ -8,6 +8,9 @@ pub const wide_block_size = 64
 
 const half = 128
 
+// Which of a float's bytes a plane has, from the lowest.
+type Place = Int where 0 <= it < 4
+
 // A plane is kept as two halves, for the levels below 128 and for the rest.
 pub type Planes { lower: [[u8; half]; 4], upper: [[u8; half]; 4] }
 
@@ -31,21 +34,38 @@ pub fn Planes.light(self, level: u8) -> F32 {
 pub inline fn Planes.fill(self, levels: [u8], edit row: [F32], prefetch_distance: Size) {
   require row.size == levels.size, levels.size >= wide_block_size
 
-  for block in 0..levels.size by wide_block_size {
-    at = min(block, levels.size - wide_block_size)
+  claim every i, level in levels { identical(row[i], @light(level)) }
+
+  var done: Size = 0
+  while done < levels.size {
+    invariant done <= levels.size and every i in 0..done { identical(row[i], @light(levels[i])) }
+    decreases levels.size - done
+
+    at = min(done, levels.size - wide_block_size)
     levels.prefetch(at + prefetch_distance)
-    var bytes = [[u8(0); wide_block_size]; 4]
-    for place in 0..4 {
-      for k in 0..wide_block_size { bytes[place][k] = @byte(place, levels[at + k]) }
+    block = levels[at..at + wide_block_size]
+    (a, b, c, d) = (@bytes(0, block), @bytes(1, block), @bytes(2, block), @bytes(3, block))
+    for k in 0..wide_block_size {
+      invariant every i in 0..at + k { identical(row[i], @light(levels[i])) }
+
+      row[at + k] = join(a[k], b[k], c[k], d[k])
     }
 
-    for k in 0..wide_block_size {
-      row[at + k] = join(bytes[0][k], bytes[1][k], bytes[2][k], bytes[3][k])
-    }
+    done = at + wide_block_size
   }
 }
 
-inline fn Planes.byte(self, place: Size, level: u8) -> u8 {
+inline fn Planes.bytes(self, place: Place, block: [u8]) -> [u8; wide_block_size] {
+  require block.size == wide_block_size
+
+  claim every k, level in block { result[k] == @byte(place, level) }
+
+  var bytes = [u8(0); wide_block_size]
+  for k in 0..wide_block_size { bytes[k] = @byte(place, block[k]) }
+  bytes
+}
+
+inline fn Planes.byte(self, place: Place, level: u8) -> u8 {
   (lower, upper) = (@lower[place][level % half], @upper[place][level % half])
   if level < half { lower } else { upper }
 }

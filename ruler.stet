@@ -22,6 +22,16 @@ pub type Ruler {
   // The toe climbs past the marks that are below this one.
   first_mark_after_toe: Int,
 } where steps > 0 and curve.has_usable_exponent()
+  claim @past_toe.weight.value() == @curve.toe_end.denominator and @past_toe.degree == 1
+  claim @toe_end.value() == @curve.toe_end.numerator
+  claim @on_toe.weight.value() == @curve.toe_slope.numerator * @steps and @on_toe.degree == 1
+  claim @on_power.weight.value() == exact_weight(@curve, @steps)
+  claim @on_power.degree == @curve.exponent.numerator
+  claim every mark: Size {
+    if mark > 0 {
+      (mark < @first_mark_after_toe) == is_below_top_of_toe(@curve, mark, @steps)
+    }
+  }
 
 pub fn Ruler.new(curve: Curve, steps: Size) -> Ruler {
   require steps > 0, curve.has_usable_exponent()
@@ -43,8 +53,8 @@ pub fn Ruler.first_float_at(self, mark: Size) -> Bits {
   claim result == white_bits or has_reached(@curve, Light.of_float(result), mark, @steps)
   claim result == 0 or not has_reached(@curve, Light.of_float(result - 1), mark, @steps)
 
-  goal = @goal(mark)
-  first_passing(0, white_bits, @guess(mark), bits => @is_reached(mark, goal, Light.of_float(bits)))
+  target = @target(mark)
+  first_passing(0, white_bits, @guess(mark), bits => target.is_reached(Light.of_float(bits)))
 }
 
 // Returns the float of low..=high that's nearest to where the curve reaches a mark. A tie goes to
@@ -56,8 +66,8 @@ pub fn Ruler.nearest_float_to(self, mark: Size, low: Bits, high: Bits) -> Bits {
   claim result == high or has_reached(@curve, Light.halfway_after(result), mark, @steps)
   claim result == low or not has_reached(@curve, Light.halfway_after(result - 1), mark, @steps)
 
-  goal = @goal(mark)
-  first_passing(low, high, @guess(mark), bits => @is_reached(mark, goal, Light.halfway_after(bits)))
+  target = @target(mark)
+  first_passing(low, high, @guess(mark), bits => target.is_reached(Light.halfway_after(bits)))
 }
 
 // Returns true if the toe climbs past a mark, and the power part then starts below it.
@@ -74,13 +84,20 @@ pub fn Ruler.falls_more_than_a_step(self) -> Bool {
   not power_part(@curve, denominator).reaches_at_fraction(raised(@curve, base), @curve.toe_end)
 }
 
-// Takes the mark's goal too, so that a search only works it out once.
-fn Ruler.is_reached(self, mark: Size, goal: Power, light: Light) -> Bool {
-  if not @past_toe.reaches(@toe_end, light) {
-    return @on_toe.reaches(Power(product(mark, @curve.toe_slope.denominator)), light)
+// A mark and its long power, which a search only has to work out once.
+type Target { ruler: read Ruler, mark: Size, goal: Power }
+  claim @goal.value() == exact_goal(@ruler.curve, @mark, @ruler.steps)
+
+fn Ruler.target(self, mark: Size) -> Target { Target { ruler: self, mark, goal: @goal(mark) } }
+
+fn Target.is_reached(self, light: Light) -> Bool {
+  claim result == has_reached(@ruler.curve, light, @mark, @ruler.steps)
+
+  if not @ruler.past_toe.reaches(@ruler.toe_end, light) {
+    return @ruler.on_toe.reaches(Power(product(@mark, @ruler.curve.toe_slope.denominator)), light)
   }
 
-  @toe_passes(mark) or @on_power.reaches(goal, light)
+  @ruler.toe_passes(@mark) or @ruler.on_power.reaches(@goal, light)
 }
 
 fn Ruler.toe_passes(self, mark: Size) -> Bool {
@@ -125,10 +142,21 @@ fn raised(curve: Curve, take base: Integer) -> Power {
 }
 
 fn first_mark_after_toe(curve: Curve, steps: Size) -> Int {
+  claim every mark: Size { (mark < result) == is_below_top_of_toe(curve, mark, steps) }
+
   (top, bottom) = top_of_toe(curve)
-  if top.sign() <= 0 { return 0 }
-  last = top.mul_int(steps).sub_int(1).div_rem_floor(bottom) else panic("denominators aren't 0")
-  last.quotient.add_int(1).to_int() else Int.max_value()  // That toe passes every mark.
+  first_multiple_reaching(top.mul_int(steps), bottom)
+}
+
+// Returns the least n for which n * unit >= total, or the nearest Int to it that isn't negative.
+fn first_multiple_reaching(total: Integer, unit: Integer) -> Int {
+  require unit.sign() > 0
+
+  claim every n: Size { (n < result) == (n * unit.value() < total.value()) }
+
+  if total.sign() <= 0 { return 0 }
+  last = total.sub_int(1).div_rem_floor(unit) else panic("the unit isn't 0")
+  last.quotient.add_int(1).to_int() else Int.max_value()
 }
 
 // Returns the numerator and the denominator of the signal where the toe ends.
@@ -155,6 +183,11 @@ pub spec fn has_reached(curve: Curve, light: Light, n: Int, d: Int) -> Bool {
   toe_has_passed
     or exact_weight(curve, d) * power(light.mantissa, p)
       >= exact_goal(curve, n, d) * power(2, light.shift * p)
+}
+
+spec fn is_below_top_of_toe(curve: Curve, n: Int, d: Int) -> Bool {
+  (slope, end) = (curve.toe_slope, curve.toe_end)
+  slope.numerator * end.numerator * d > slope.denominator * end.denominator * n
 }
 
 pub spec fn exact_weight(curve: Curve, d: Int) -> Int {
