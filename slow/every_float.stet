@@ -1,5 +1,5 @@
-// Encodes all 2^32 floats with several tables, and checks each level against the table's
-// boundaries. An optimized build takes about 40 seconds.
+// Encodes all 2^32 floats with several tables, in rows and singly, and checks each level against
+// the table's boundaries. An optimized build takes a minute or two.
 import brightness { Curve, Fraction, Table }
 
 const row_size = 1 << 16
@@ -25,11 +25,17 @@ simd fn check_every_float(table: Table) {
     // After infinity come the NaNs and the negative floats.
     expected[(infinity_bits + 1 - first).clamp(0, row_size)..].fill(0)
 
-    if levels == expected { continue }
-    for i, light in lights {
-      if levels[i] != expected[i] {
-        fail Mismatch { light, level: levels[i], expected: expected[i] }
-      }
+    compare(lights, levels, expected)
+    for i, light in lights { levels[i] = table.encode(light) }
+    compare(lights, levels, expected)
+  }
+}
+
+fn compare(lights: [F32], levels: [u16], expected: [u16]) {
+  if levels == expected { return }
+  for i, light in lights {
+    if levels[i] != expected[i] {
+      fail Mismatch { light, level: levels[i], expected: expected[i] }
     }
   }
 }
@@ -37,6 +43,7 @@ simd fn check_every_float(table: Table) {
 fn main() {
   check_every_float(Table(Curve.srgb(), 255))
   check_every_float(Table(Curve.srgb(), 65_535))
+  check_every_float(Table(Curve.adobe_rgb(), 65_535))
   check_every_float(Table(Curve.bt709(), 4095))
 
   // This one's first boundaries are among the subnormal floats.

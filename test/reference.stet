@@ -1,6 +1,6 @@
 // Compares every boundary and every decoded light of the standard curves, at 1 to 16 bits, with
 // those that reference/digests.py worked out another way.
-import brightness { Curve, Table }
+import brightness { Curve, Fraction, Table }
 import codec
 import sha256
 
@@ -31,6 +31,8 @@ fn main() -> u8 {
     ("adobe_rgb", Curve.adobe_rgb()),
     ("prophoto", Curve.prophoto()),
     ("lightness", Curve.lightness()),
+    ("png_gamma", Curve { exponent: Fraction(45_455, 100_000) }),
+    ("icc_gamma", Curve { exponent: Fraction(65_536, 144_179) }),
   ]
 
   for (name, curve) in curves {

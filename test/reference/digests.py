@@ -18,6 +18,8 @@ CURVES = {
     "adobe_rgb": (D("2.19921875"), D(0), D(0), D(0)),
     "prophoto": (D("1.8"), D(0), D(16), D("0.001953125")),
     "lightness": (D(3), D("0.16"), (D(29) / 3) ** 3 / 100, (D(6) / 29) ** 3),
+    "png_gamma": (D(100000) / 45455, D(0), D(0), D(0)),
+    "icc_gamma": (D(144179) / 65536, D(0), D(0), D(0)),
 }
 
 

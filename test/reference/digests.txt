@@ -78,3 +78,35 @@ lightness 13 00578ea59fa22211
 lightness 14 15ecc502364d06cd
 lightness 15 a97adf8cc46e4fee
 lightness 16 0869fe0298b5f048
+png_gamma 1 a9d9e8f556401b56
+png_gamma 2 d4b6407b501c0f2f
+png_gamma 3 9ca98895e0bf5328
+png_gamma 4 6410408a28312150
+png_gamma 5 0fd4780f74ced590
+png_gamma 6 cf4a27b080d2a0b1
+png_gamma 7 84b4a429e4b5ed51
+png_gamma 8 ac63c734a43f8287
+png_gamma 9 204420f3a796d4c7
+png_gamma 10 676af91761c680f0
+png_gamma 11 ce4c62ab2dd28d58
+png_gamma 12 54c2f1314438a169
+png_gamma 13 aa67be6bf4610baf
+png_gamma 14 0d4d2d20ae1cd8d3
+png_gamma 15 1344b75b6026e638
+png_gamma 16 1db7b1a867858d33
+icc_gamma 1 b8b7c17528ab2783
+icc_gamma 2 3f239d5dc051fc28
+icc_gamma 3 e510edd4098f6324
+icc_gamma 4 7caa8ce37425ab1c
+icc_gamma 5 05c5831ecd7db4f7
+icc_gamma 6 5c562376fa089052
+icc_gamma 7 0abedaf8e02ba035
+icc_gamma 8 3d84f1fd34247102
+icc_gamma 9 0b0adb26c6f27c26
+icc_gamma 10 307e6eb508230870
+icc_gamma 11 003a420b2812b40f
+icc_gamma 12 2caa3c832d4c590e
+icc_gamma 13 e36e91616763a71b
+icc_gamma 14 a11e0e20ee861846
+icc_gamma 15 cd18f3623abc62be
+icc_gamma 16 543b51cd19b0cf46
