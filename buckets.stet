@@ -120,12 +120,11 @@ inline fn Buckets.fill_blocks<T: Plain>(
   @find_buckets(lights, 0, edit ring, is_uniform)
   @find_buckets(lights, block_size, edit ring, is_uniform)
   for block in 0..lights.size by block_size {
-    invariant ring.buckets.all(bucket => bucket < @entries.size)
-
     @find_buckets(lights, block + lead, edit ring, is_uniform)
     (at, slot) = (min(block, lights.size - block_size), slot_of(block))
     var entries = [u32(0); block_size]
     for k in 0..block_size {
+      // No claim needs this, but without it, narrowing a level to a byte keeps a guard.
       invariant entries.all(entry => entry <= Int(@max_level) * one_level)
 
       entries[k] = @entries[ring.buckets[slot + k]]
@@ -149,8 +148,6 @@ inline fn Buckets.find_buckets(
 
   (at, slot) = (min(block, lights.size - block_size), slot_of(block))
   for k in 0..block_size {
-    invariant ring.buckets.all(bucket => bucket < @entries.size)
-
     bits = bits_of(lights[at + k])
     ring.lows[slot + k] = bits % one_level
     bucket = if is_uniform { @layout.uniform_bucket(bits) } else { @layout.zoned_bucket(bits) }

@@ -59,6 +59,8 @@ pub fn Monomial.reaches(self, goal: Power, x: Light) -> Bool {
     raised = Bounds.exactly(x.mantissa).pow(@degree)
     proof product_is_between(weight, raised, @weight.value(), power(x.mantissa, @degree))
     (left, right) = (weight.mul(raised), unshifted.shl(shift))
+
+    // Each side of the inequality is within its bounds.
     prove left.has(@weight.value() * power(x.mantissa, @degree))
     prove right.has(goal.value() * power(2, shift))
     if left.is_at_least(right) is some(answer) { return answer }
@@ -90,6 +92,5 @@ fn Power.times(self, other: Power) -> Bounds? {
   claim if result is some(product) { product.has(@value() * other.value()) }
 
   (mine, theirs) = (try @bounds, try other.bounds)
-  proof product_is_between(mine, theirs, @value(), other.value())
   mine.mul(theirs)
 }

@@ -38,18 +38,13 @@ pub inline fn Planes.fill(self, levels: [u8], edit row: [F32], prefetch_distance
 
   var done: Size = 0
   while done < levels.size {
-    invariant done <= levels.size and every i in 0..done { identical(row[i], @light(levels[i])) }
     decreases levels.size - done
 
     at = min(done, levels.size - wide_block_size)
     levels.prefetch(at + prefetch_distance)
     block = levels[at..at + wide_block_size]
     (a, b, c, d) = (@bytes(0, block), @bytes(1, block), @bytes(2, block), @bytes(3, block))
-    for k in 0..wide_block_size {
-      invariant every i in 0..at + k { identical(row[i], @light(levels[i])) }
-
-      row[at + k] = join(a[k], b[k], c[k], d[k])
-    }
+    for k in 0..wide_block_size { row[at + k] = join(a[k], b[k], c[k], d[k]) }
 
     done = at + wide_block_size
   }
