@@ -38,6 +38,8 @@ pub type Buckets {
   // The floats of any crowded buckets are in this range of bits.
   crowd_start: u32,
   crowd_end: u32,
+  // Whether the layout is uniform and no bucket is crowded, as is usual up to 10 bits.
+  is_simple: Bool,
 }
   where 1 <= entries.size <= white_bits
     and entries.all(entry => entry <= Int(max_level) * one_level)
@@ -63,6 +65,7 @@ pub fn Buckets.new(starts: [u32]) -> Buckets {
     }
   })
 
+  is_simple = layout.is_uniform and crowd_end == 0
   kept_starts: List<u32> = if crowd_end > 0 or starts.size <= max_kept_starts { starts } else { [] }
   Buckets {
     max_level: u16(starts.size - 1),
@@ -72,6 +75,7 @@ pub fn Buckets.new(starts: [u32]) -> Buckets {
     entries,
     crowd_start: u32(crowd_start),
     crowd_end: u32(crowd_end),
+    is_simple,
   }
 }
 
@@ -81,7 +85,12 @@ pub inline fn Buckets.level(self, light: F32) -> u16 {
   black = F32.from_bits(@layout.origin)
   raised = if light > black { light } else { black }
   bits = (if raised < 1.0 { raised } else { F32(1.0) }).bits()
-  level = u16(correct(@entries[@layout.bucket(bits)], bits % one_level))
+  low = bits % one_level
+  if @is_simple {
+    return u16(correct(@entries[@layout.uniform_bucket(bits)], low))
+  }
+
+  level = u16(correct(@entries[@layout.bucket(bits)], low))
   if @may_be_crowded(bits) { @search(bits, level) } else { level }
 }
 
