@@ -167,7 +167,11 @@ pub simd fn Table.decode_bytes(self, levels: [u8], edit lights: [F32]) fails NoS
     @check(highest)
   }
 
-  @palette.fill_bytes(levels, edit lights)
+  if @max_level == u8.max_value() {
+    @palette.fill_bytes(levels, edit lights)
+  } else {
+    @palette.fill(levels, edit lights, item_bytes: 1, widen: level => u16(level))
+  }
 }
 
 inline fn Table.check(self, level: u16) fails NoSuchLevel {

@@ -7,17 +7,17 @@ const block_size = 16
 const line_bytes = 64
 const lines_ahead = 24
 
-// Levels that fit in a byte have their lights in planes too.
+// The 256 levels of an 8-bit table have their lights in planes too.
 pub type Palette { pub readonly lights: List<F32>, planes: Box<Planes>? }
   where if planes is some(same) {
-    lights.size <= 256
+    lights.size == 256
       and every level, light in lights { same.light(u8(level)).bits() == light.bits() }
   }
 
 pub fn Palette.new(take lights: List<F32>) -> Palette {
   claim identical(result.lights, old lights)
 
-  planes = if lights.size <= 256 { Box.of(Planes(lights)) } else { none }
+  planes = if lights.size == 256 { Box.of(Planes(lights)) } else { none }
   Palette { lights, planes }
 }
 
@@ -44,7 +44,6 @@ pub inline fn Palette.fill<T: Plain>(
   widen: pure fn(T) -> u16,
 ) {
   require row.size == levels.size
-  proved require levels.all(level => widen(level) < @lights.size)
 
   claim every i, level in levels { identical(row[i], @lights[widen(level)]) }
 
@@ -74,22 +73,19 @@ pub inline fn Palette.fill<T: Plain>(
   }
 }
 
-// The same as `fill`, but faster for bytes where there's AVX-512.
+// The same as `fill`, but faster where there's AVX-512. A user's release only keeps that branch if
+// it can prove this function by itself, so every byte has to be a level.
 pub inline fn Palette.fill_bytes(self, levels: [u8], edit row: [F32]) {
-  require row.size == levels.size
-  proved require levels.all(level => level < @lights.size)
+  require row.size == levels.size, @lights.size == 256
 
-  claim same as Palette.plain_fill_bytes
+  // With `claim same as` in place of these, a user's release drops the branch for AVX-512.
+  claim identical(row, levels.map(level => @lights[level]))
+  claim never panics
+  claim terminates
 
   if has_avx512() and levels.size >= wide_block_size and @planes is some(planes) {
     planes.fill(levels, edit row, prefetch_distance(levels.size, item_bytes: 1))
   } else {
     @fill(levels, edit row, item_bytes: 1, widen: level => u16(level))
   }
-}
-
-fn Palette.plain_fill_bytes(self, levels: [u8], edit row: [F32]) {
-  require row.size == levels.size
-
-  for i, level in levels { row[i] = @lights[level] }
 }

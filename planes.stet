@@ -15,7 +15,7 @@ type Place = Int where 0 <= it < 4
 pub type Planes { lower: [[u8; half]; 4], upper: [[u8; half]; 4] }
 
 pub fn Planes.new(lights: [F32]) -> Planes {
-  require lights.size <= 2 * half
+  require lights.size == 2 * half
 
   var planes = Planes { lower: [[0; half]; 4], upper: [[0; half]; 4] }
   for level, light in lights {
