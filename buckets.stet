@@ -19,6 +19,9 @@ const block_size = 16
 const lead = 2 * block_size
 const ring_size = 4 * block_size
 
+// How many lights ahead a row is fetched from memory.
+const prefetch_distance = 512
+
 type Ring {
   buckets: [u32; ring_size] = [0; ring_size],
   lows: [LowBits; ring_size] = [0; ring_size],
@@ -131,6 +134,7 @@ inline fn Buckets.fill_blocks<T: Plain>(
   for block in 0..lights.size by block_size {
     @find_buckets(lights, block + lead, edit ring, is_uniform)
     (at, slot) = (min(block, lights.size - block_size), slot_of(block))
+    lights.prefetch(at + prefetch_distance)
     var entries = [u32(0); block_size]
     for k in 0..block_size {
       // No claim needs this, but without it, narrowing a level to a byte keeps a guard.
