@@ -57,28 +57,34 @@ smpte_240m = Curve {
 | `:toe_end_out_of_range` | The toe ends below 0 or above 1. |
 
 ## How it works, and how fast
-To place a boundary, the package raises both sides of the curve's inequality to whole powers, and compares them as long integers (ruler.stet). To encode, it looks up a float's leading bits, and one addition corrects for a boundary among the floats that share them (buckets.stet). Where several boundaries crowd together, as on a very steep curve, it searches for the level instead.
+To place a boundary, the package raises both sides of the curve's inequality to whole powers, and compares them as long integers (ruler.stet). It works out their leading bits first, and the rest only if those can't tell (exact.stet). To encode, it looks up a float's leading bits, and one addition corrects for a boundary among the floats that share them (buckets.stet). Where several boundaries crowd together, as on a very steep curve, it searches for the level instead.
 
-These times are from bench/main.stet, on one core of a shared Xeon, for a 4K RGB frame of noise. Encoding it to 8 bits with `pow` takes 160 ms.
+These times are from bench/main.stet, on one core of a shared Xeon, for a 4K RGB frame of noise. Encoding it to 8 bits with `pow` takes 85 ms.
 
 | sRGB | Table size | Build | Encode a frame | Decode a frame |
 |-|-|-|-|-|
-| 8 bits | 9 KB | 0.4 ms | 30 ms | 14 ms |
-| 16 bits | 3.2 MB | 90 ms | 60 ms | 24 ms |
+| 8 bits | 10 KB | 0.2 ms | 8 ms | 8 ms |
+| 16 bits | 0.8 MB | 27 ms | 14 ms | 14 ms |
 
-Building is slower when the exponent's terms are large. Adobe RGB's 256/563 takes 8 ms at 8 bits, and 3 s at 16. So write gamma 2.2 as 10/22, and not as 45455/100000, and limit the terms of an exponent that comes from someone else's file.
+bench/paint.stet is a paint program's work on nine such pictures, with whole rows, brush strokes and single values. It converts 7 billion samples each way in about 7 s.
+
+An 8-bit table decodes bytes with AVX-512 where the processor has it (planes.stet). In a program that adds this package, Stet only allows that in a `stet release`. Without it, an 8-bit picture's work takes about a fifth longer.
+
+The size of the exponent's terms hardly matters, so a gamma from a PNG or ICC file can be used as it is: 65536/144179 takes 0.3 ms at 8 bits. But where the two sides tie, as when a toe meets the power part exactly, the powers are worked out in full, and those grow with the terms. So still limit the terms of a curve that comes from someone else's file.
+
+A table of over 4,096 levels usually saves memory by not listing its boundaries, and `darkest` then takes about 20 ns to find one.
 
 ## What's proved, and what's tested
 Proved, for every table that gets built:
-- Each boundary is a float by which the curve has come within half a level of the level above, and at the float before, it hadn't. The claim states the curve in whole powers, and takes it to end at 1. That rewriting, and reading a float's bits as a number, are only tested.
+- Each boundary that the table is built from is a float by which the curve has come within half a level of the level above, and at the float before, it hadn't. The claim states the curve in whole powers, and takes it to end at 1. That rewriting, and reading a float's bits as a number, are only tested.
 - The boundaries rise strictly, and each level decodes to a float between its own boundaries.
 - Neither the toe nor the power part slopes down. Refusing a fall at the joint is only tested.
-- A row decodes as its pixels would singly. That fails exactly when a level is too high, and then nothing is written.
+- A row decodes as its pixels would singly, with AVX-512 or without. That fails exactly when a level is too high, and then nothing is written.
 - Converting a row never allocates.
 
-The lookup that encodes is only tested, and so the round trip, "brighter is never lower" and encoding a row rest on these tests too:
-- slow/every_float.stet encodes all 2^32 floats with five tables, and checks each against the boundaries. It's built and run by hand.
-- test/reference.stet compares every boundary and decoded light of the five standard curves, at 1 to 16 bits, with a reference worked out in 70-digit decimals. It also encodes each of those floats, and the one before each boundary.
+The lookup that encodes is only tested, and so the round trip, "brighter is never lower", `darkest` and encoding a row rest on these tests too:
+- slow/every_float.stet encodes all 2^32 floats with six tables, in rows and singly, and checks each against the boundaries. It's built and run by hand.
+- test/reference.stet compares every boundary and decoded light of the five standard curves and of PNG's and ICC's gamma 2.2, at 1 to 16 bits, with a reference worked out in 70-digit decimals. It also encodes each of those floats, and the one before each boundary.
 - Generated curves are compared with their formula, and generated boundaries and rows with a plain version.
 
 Indexes and arithmetic that aren't proved safe are checked at run time.

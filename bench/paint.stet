@@ -1,5 +1,5 @@
-// Times a paint program's work on nine open 4K pictures. It logs the times, and prints a checksum
-// of each picture, so that two builds' answers can be compared.
+// Times a paint program's work on nine 4K pictures, one after another. It logs the times, and
+// prints a checksum of each picture, so that two builds' answers can be compared.
 import brightness { Curve, Fraction, MaxLevel, NoSuchLevel, Table }
 import io
 import random { Rng }
