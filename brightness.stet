@@ -77,6 +77,7 @@ pub fn Table.encode(self, light: F32) -> u16 { @buckets.level(light) }
 // Returns the float that's nearest to a level's exact light, of those that encode to that level.
 pub fn Table.decode(self, level: u16) -> F32 fails NoSuchLevel {
   claim fails == (level > @max_level)
+  claim if fails error { error.level == level and error.max_level == @max_level }
 
   @check(level)
   @palette.lights[level]
@@ -125,6 +126,10 @@ pub simd fn Table.decode_row(self, levels: [u16], edit lights: [F32]) fails NoSu
   claim never allocates
   claim fails == levels.any(level => level > @max_level)
   claim if fails { identical(lights, old lights) }
+  claim if fails error {
+    error.level == levels.max() and error.max_level == @max_level
+  }
+
   claim if succeeds {
     every i, level in levels { identical(lights[i], @decode(level)) }
   }
@@ -134,6 +139,7 @@ pub simd fn Table.decode_row(self, levels: [u16], edit lights: [F32]) fails NoSu
     var highest = u16(0)
     for i, level in levels {
       invariant every j in 0..i { levels[j] <= highest }
+      invariant highest == 0 or levels.has(highest)
 
       highest = max(highest, level)
     }
@@ -151,6 +157,10 @@ pub simd fn Table.decode_bytes(self, levels: [u8], edit lights: [F32]) fails NoS
   claim never allocates
   claim fails == levels.any(level => level > @max_level)
   claim if fails { identical(lights, old lights) }
+  claim if fails error {
+    error.level == levels.max() and error.max_level == @max_level
+  }
+
   claim if succeeds {
     every i, level in levels { identical(lights[i], @decode(level)) }
   }
@@ -160,6 +170,7 @@ pub simd fn Table.decode_bytes(self, levels: [u8], edit lights: [F32]) fails NoS
     var highest = u8(0)
     for i, level in levels {
       invariant every j in 0..i { levels[j] <= highest }
+      invariant highest == 0 or levels.has(highest)
 
       highest = max(highest, level)
     }

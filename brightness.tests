@@ -182,6 +182,20 @@ test "a row with a level that's too high is refused, and nothing is written" {
   expect lights == [9.0, 9.0, 9.0]
 }
 
+test "a row with several levels that are too high fails with the highest, wherever it is" {
+  table = Table(Curve.srgb(), 63)
+  size = each(2, 3, 17, 130)
+  var lights = List.filled(size, F32(9.0))
+  for at in 0..size {
+    bytes = List.filled_by(size, i => u8(if i == at { 200 } else { 64 + i }))
+    row = List.filled_by(size, i => u16(if i == at { 40_000 } else { 64 + 200 * i }))
+    expect table.decode_bytes(bytes, edit lights) fails NoSuchLevel { level: 200, max_level: 63 }
+    expect table.decode_row(row, edit lights) fails NoSuchLevel { level: 40_000, max_level: 63 }
+  }
+
+  expect lights.all(light => light == 9.0)
+}
+
 test "a row survives a round trip even if its levels crowd the buckets" {
   half = Fraction(1, 2)
   cliff = Curve {
