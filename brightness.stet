@@ -13,6 +13,7 @@ import ./buckets { Buckets }
 import ./curve as curves
 import ./fraction
 import ./levels as placing
+import ./meaning { falls_at_joint }
 import ./palette { Palette, prefetch_start }
 import ./search { first_passing }
 
@@ -42,9 +43,10 @@ pub type Table { pub readonly max_level: MaxLevel, buckets: Buckets, palette: Pa
 
 // Builds a table whose levels run from 0 to max_level, which is 255 for 8 bits.
 pub fn Table.new(curve: Curve, max_level: MaxLevel) -> Table fails Refusal {
-  claim if succeeds {
-    result.max_level == max_level and curve.has_no_falling_part()
-  }
+  claim if succeeds { result.max_level == max_level }
+
+  // A curve that doubles back is refused.
+  claim if not curve.has_no_falling_part() or falls_at_joint(curve, max_level) { fails }
 
   // Each level starts just where the exact curve comes within half a level of it.
   claim if succeeds {

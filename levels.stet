@@ -1,7 +1,8 @@
 // Divides the floats from 0 to 1 among a curve's levels, or refuses the curve.
 import ./curve { Curve }
 import ./exact { Bits, Light, white_bits }
-import ./ruler { Ruler, has_reached }
+import ./meaning { falls_at_joint, falls_over, has_reached }
+import ./ruler { Ruler }
 
 // The level that white is stored as, such as 255 for 8 bits.
 pub type MaxLevel = Int where 1 <= it <= 0xffff
@@ -49,7 +50,9 @@ pub fn Levels.new(curve: Curve, max_level: MaxLevel) -> Levels fails Refusal {
     are_exact(result.starts, curve, max_level) and result.starts.size == max_level + 1
   }
 
-  claim if succeeds { curve.has_no_falling_part() }
+  claim if succeeds {
+    curve.has_no_falling_part() and not falls_at_joint(curve, max_level)
+  }
 
   check_shape(curve)
 
@@ -60,6 +63,7 @@ pub fn Levels.new(curve: Curve, max_level: MaxLevel) -> Levels fails Refusal {
   for below in 0..max_level {
     invariant starts.size == below + 1 and starts[0] == 0
     invariant every level in 1..starts.size { starts[level - 1] < starts[level] }
+    invariant every level in 1..starts.size { not falls_over(curve, 2 * level - 1, 2 * max_level) }
 
     boundary = 2 * below + 1
     if ruler.falls_back_over(boundary) { fail :doubles_back(:joint) }

@@ -1,13 +1,8 @@
-// Finds exactly where a curve reaches a signal.
-//
-// With the exponent p/q and the offset a/b, the power part reaches the signal n/d when
-//
-//   ((a + b) * d)^q * light^p >= (n * b + a * d)^q
-//
-// or when n * b + a * d is negative.
-import big { Integer, power }
+// Finds exactly where a curve reaches a signal, by the inequalities in meaning.stet.
+import big { Integer }
 import ./curve { Curve }
 import ./exact { Bits, Light, Monomial, Power, white_bits }
+import ./meaning { exact_goal, exact_weight, has_reached, is_below_top_of_toe }
 import ./search { first_passing }
 
 // A curve whose signals are marked off in equal steps, so that mark n is the signal n / steps.
@@ -72,15 +67,23 @@ pub fn Ruler.nearest_float_to(self, mark: Size, low: Bits, high: Bits) -> Bits {
 
 // Returns true if the toe climbs past a mark, and the power part then starts below it.
 pub fn Ruler.falls_back_over(self, mark: Size) -> Bool {
+  claim if mark > 0 { result == meaning.falls_over(@curve, mark, @steps) }
+
   @toe_passes(mark) and not @on_power.reaches_at_fraction(@goal(mark), @curve.toe_end)
 }
 
 // Returns true if the power part starts more than 1 / steps below the top of the toe.
 pub fn Ruler.falls_more_than_a_step(self) -> Bool {
+  claim result == meaning.falls_by_more_than(@curve, @steps)
+
   (top, bottom) = top_of_toe(@curve)
   (numerator, denominator) = (top.mul_int(@steps).sub(bottom), bottom.mul_int(@steps))
   offset = @curve.offset
   base = numerator.mul_int(offset.denominator).add(denominator.mul_int(offset.numerator))
+
+  // That's the signal a step below the top of the toe.
+  prove meaning.falls_by_more_than(@curve, @steps)
+    == meaning.power_starts_below(@curve, numerator.value(), denominator.value())
   not power_part(@curve, denominator).reaches_at_fraction(raised(@curve, base), @curve.toe_end)
 }
 
@@ -126,6 +129,7 @@ fn Ruler.guess(self, mark: Size) -> Int {
 // Returns the left side of the power part's inequality, for signals with this denominator.
 fn power_part(curve: Curve, denominator: Integer) -> Monomial {
   claim result.weight.value() == exact_weight(curve, denominator.value())
+  claim result.degree == curve.exponent.numerator
 
   scale = Integer.from_int(curve.offset.numerator).add_int(curve.offset.denominator)
   Monomial {
@@ -135,6 +139,9 @@ fn power_part(curve: Curve, denominator: Integer) -> Monomial {
 }
 
 fn raised(curve: Curve, take base: Integer) -> Power {
+  claim result.value()
+    == if base.value() < 0 { 0 } else { big.power(base.value(), curve.exponent.denominator) }
+
   // Any light reaches a signal that's below the curve's start, but an even power would hide the
   // sign.
   if base.negative { return Power(Integer.from_int(0)) }
@@ -166,35 +173,3 @@ fn top_of_toe(curve: Curve) -> (Integer, Integer) {
 }
 
 fn product(a: Int, b: Int) -> Integer { Integer.from_i128(i128(a) * b) }
-
-// Whether the curve gets to the signal n/d at this light or before it.
-pub spec fn has_reached(curve: Curve, light: Light, n: Int, d: Int) -> Bool {
-  (slope, end, p) = (curve.toe_slope, curve.toe_end, curve.exponent.numerator)
-  if end.denominator * light.mantissa < end.numerator * power(2, light.shift) {
-    return slope.numerator * d * light.mantissa >= n * slope.denominator * power(2, light.shift)
-  }
-
-  toe_has_passed = if n == 0 {
-    end.numerator > 0
-  } else {
-    slope.numerator * end.numerator * d > slope.denominator * end.denominator * n
-  }
-
-  toe_has_passed
-    or exact_weight(curve, d) * power(light.mantissa, p)
-      >= exact_goal(curve, n, d) * power(2, light.shift * p)
-}
-
-spec fn is_below_top_of_toe(curve: Curve, n: Int, d: Int) -> Bool {
-  (slope, end) = (curve.toe_slope, curve.toe_end)
-  slope.numerator * end.numerator * d > slope.denominator * end.denominator * n
-}
-
-pub spec fn exact_weight(curve: Curve, d: Int) -> Int {
-  power((curve.offset.numerator + curve.offset.denominator) * d, curve.exponent.denominator)
-}
-
-pub spec fn exact_goal(curve: Curve, n: Int, d: Int) -> Int {
-  base = n * curve.offset.denominator + d * curve.offset.numerator
-  if base < 0 { 0 } else { power(base, curve.exponent.denominator) }
-}

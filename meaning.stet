@@ -1,0 +1,69 @@
+// Says what the exact curve does, in whole numbers of any size. The claims are written in these
+// words, and none of this is compiled.
+//
+// A signal is written n/d. With the exponent p/q and the offset a/b, the power part is at least
+// that signal when
+//
+//   ((a + b) * d)^q * light^p >= (n * b + a * d)^q
+//
+// or when n * b + a * d is negative.
+import big { power }
+import ./curve { Curve }
+import ./exact { Light }
+
+pub spec fn exact_weight(curve: Curve, d: Int) -> Int {
+  power((curve.offset.numerator + curve.offset.denominator) * d, curve.exponent.denominator)
+}
+
+pub spec fn exact_goal(curve: Curve, n: Int, d: Int) -> Int {
+  base = n * curve.offset.denominator + d * curve.offset.numerator
+  if base < 0 { 0 } else { power(base, curve.exponent.denominator) }
+}
+
+// Whether the power part's formula gives at least n/d, for the light top/bottom.
+pub spec fn power_is_at_least(curve: Curve, top: Int, bottom: Int, n: Int, d: Int) -> Bool {
+  p = curve.exponent.numerator
+  exact_weight(curve, d) * power(top, p) >= exact_goal(curve, n, d) * power(bottom, p)
+}
+
+pub spec fn is_below_top_of_toe(curve: Curve, n: Int, d: Int) -> Bool {
+  (slope, end) = (curve.toe_slope, curve.toe_end)
+  slope.numerator * end.numerator * d > slope.denominator * end.denominator * n
+}
+
+// Whether the curve gets to the signal n/d at this light or before it.
+pub spec fn has_reached(curve: Curve, light: Light, n: Int, d: Int) -> Bool {
+  (slope, end, p) = (curve.toe_slope, curve.toe_end, curve.exponent.numerator)
+  if end.denominator * light.mantissa < end.numerator * power(2, light.shift) {
+    return slope.numerator * d * light.mantissa >= n * slope.denominator * power(2, light.shift)
+  }
+
+  toe_has_passed = if n == 0 { end.numerator > 0 } else { is_below_top_of_toe(curve, n, d) }
+  toe_has_passed
+    or exact_weight(curve, d) * power(light.mantissa, p)
+      >= exact_goal(curve, n, d) * power(2, light.shift * p)
+}
+
+// Whether the power part starts below the signal n/d.
+pub spec fn power_starts_below(curve: Curve, n: Int, d: Int) -> Bool {
+  not power_is_at_least(curve, curve.toe_end.numerator, curve.toe_end.denominator, n, d)
+}
+
+// Whether the toe climbs past the signal n/d, and the power part then starts below it.
+pub spec fn falls_over(curve: Curve, n: Int, d: Int) -> Bool {
+  is_below_top_of_toe(curve, n, d) and power_starts_below(curve, n, d)
+}
+
+// Whether the power part starts more than 1 / steps below the top of the toe.
+pub spec fn falls_by_more_than(curve: Curve, steps: Int) -> Bool {
+  (slope, end) = (curve.toe_slope, curve.toe_end)
+  (top, bottom) = (slope.numerator * end.numerator, slope.denominator * end.denominator)
+  power_starts_below(curve, top * steps - bottom, bottom * steps)
+}
+
+// Whether the curve falls where its toe ends, by more than one 16-bit level or across a boundary
+// between these levels.
+pub spec fn falls_at_joint(curve: Curve, max_level: Int) -> Bool {
+  (curve.toe_end.numerator > 0 and falls_by_more_than(curve, 65_535))
+    or any level in 1..=max_level { falls_over(curve, 2 * level - 1, 2 * max_level) }
+}
