@@ -49,11 +49,7 @@ pub fn Table.new(curve: Curve, max_level: MaxLevel) -> Table fails Refusal {
   claim if not curve.has_no_falling_part() or falls_at_joint(curve, max_level) { fails }
 
   // Each level starts just where the exact curve comes within half a level of it.
-  claim if succeeds {
-    every level in 1..=max_level {
-      placing.is_boundary(result.buckets.starts[level], curve, 2 * level - 1, 2 * max_level)
-    }
-  }
+  claim if succeeds { placing.are_exact(result.buckets.starts, curve, max_level) }
 
   // Each level decodes to a float between its own boundaries.
   claim if succeeds {

@@ -1,7 +1,8 @@
 // Divides the floats from 0 to 1 among a curve's levels, or refuses the curve.
 import ./curve { Curve }
-import ./exact { Bits, Light, white_bits }
-import ./meaning { falls_at_joint, falls_over, has_reached }
+import ./exact { white_bits }
+import ./meaning { falls_at_joint, falls_over, is_boundary }
+import ./rising { first_float_is_boundary }
 import ./ruler { Ruler }
 
 // The level that white is stored as, such as 255 for 8 bits.
@@ -68,6 +69,7 @@ pub fn Levels.new(curve: Curve, max_level: MaxLevel) -> Levels fails Refusal {
     boundary = 2 * below + 1
     if ruler.falls_back_over(boundary) { fail :doubles_back(:joint) }
     start = ruler.first_float_at(boundary)
+    proof first_float_is_boundary(curve, start, boundary, 2 * max_level)
     if start <= starts[below] { fail :skips_level(u16(below)) }
     starts.push(u32(start))
   }
@@ -96,16 +98,9 @@ fn check_shape(curve: Curve) fails Refusal {
   if Ruler(curve, 0xffff).falls_more_than_a_step() { fail :doubles_back(:joint) }
 }
 
-// Whether each level starts at a float where the curve has come within half a level of it, and
-// hadn't at the float before.
-spec fn are_exact(starts: [StoredBits], curve: Curve, max_level: Int) -> Bool {
+// Whether each level starts just where the curve comes within half a level of it.
+pub spec fn are_exact(starts: [u32], curve: Curve, max_level: Int) -> Bool {
   every level in 1..starts.size {
     is_boundary(starts[level], curve, 2 * level - 1, 2 * max_level)
   }
-}
-
-pub spec fn is_boundary(bits: Bits, curve: Curve, n: Int, d: Int) -> Bool {
-  bits > 0
-    and not has_reached(curve, Light.of_float(bits - 1), n, d)
-    and (bits == white_bits or has_reached(curve, Light.of_float(bits), n, d))
 }

@@ -9,7 +9,7 @@
 // or when n * b + a * d is negative.
 import big { power }
 import ./curve { Curve }
-import ./exact { Light }
+import ./exact { Bits, Light }
 
 pub spec fn exact_weight(curve: Curve, d: Int) -> Int {
   power((curve.offset.numerator + curve.offset.denominator) * d, curve.exponent.denominator)
@@ -24,6 +24,27 @@ pub spec fn exact_goal(curve: Curve, n: Int, d: Int) -> Int {
 pub spec fn power_is_at_least(curve: Curve, top: Int, bottom: Int, n: Int, d: Int) -> Bool {
   p = curve.exponent.numerator
   exact_weight(curve, d) * power(top, p) >= exact_goal(curve, n, d) * power(bottom, p)
+}
+
+pub spec fn is_on_toe(curve: Curve, light: Light) -> Bool {
+  curve.toe_end.denominator * light.mantissa < curve.toe_end.numerator * power(2, light.shift)
+}
+
+// Whether the curve's signal at this light is at least n/d.
+pub spec fn is_at_least(curve: Curve, light: Light, n: Int, d: Int) -> Bool {
+  (slope, top, bottom) = (curve.toe_slope, light.mantissa, power(2, light.shift))
+  if is_on_toe(curve, light) {
+    slope.numerator * d * top >= n * slope.denominator * bottom
+  } else {
+    power_is_at_least(curve, top, bottom, n, d)
+  }
+}
+
+// Whether the signal is below n/d at every float before this one, and at no float from it on.
+pub spec fn is_boundary(first: Int, curve: Curve, n: Int, d: Int) -> Bool {
+  every bits: Bits {
+    is_at_least(curve, Light.of_float(bits), n, d) == (bits >= first)
+  }
 }
 
 pub spec fn is_below_top_of_toe(curve: Curve, n: Int, d: Int) -> Bool {

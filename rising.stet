@@ -1,0 +1,173 @@
+// Lemmas that a curve keeps rising. They're why a search that only tries a few floats has found the
+// boundary for all of them.
+import big { power }
+import ./bounds { power_grows }
+import ./curve { Curve }
+import ./exact { Bits, Light, white_bits }
+import ./meaning {
+  exact_goal, exact_weight, falls_over, has_reached, is_at_least, is_boundary, is_on_toe,
+  power_is_at_least,
+}
+
+// A float at which the curve has just reached a signal divides all the floats in two, unless the
+// curve falls back over that signal.
+pub proof fn first_float_is_boundary(curve: Curve, first: Bits, n: Int, d: Int) {
+  require curve.has_no_falling_part(), 0 <= curve.toe_end.numerator <= curve.toe_end.denominator
+  require 0 < n <= d, not falls_over(curve, n, d)
+  require first == white_bits or has_reached(curve, Light.of_float(first), n, d)
+  require first == 0 or not has_reached(curve, Light.of_float(first - 1), n, d)
+
+  claim is_boundary(first, curve, n, d)
+
+  white_reaches_all(curve, n, d)
+  prove every bits: Bits {
+    is_at_least(curve, Light.of_float(bits), n, d) == (bits >= first)
+  } by {
+    reached_is_at_least(curve, Light.of_float(bits), n, d)
+    if bits >= first {
+      floats_rise(first, bits)
+      stays_reached(curve, Light.of_float(first), Light.of_float(bits), n, d)
+    } else {
+      floats_rise(bits, first - 1)
+      stays_reached(curve, Light.of_float(bits), Light.of_float(first - 1), n, d)
+    }
+  }
+}
+
+spec fn is_in_order(dark: Light, bright: Light) -> Bool {
+  dark.mantissa * power(2, bright.shift) <= bright.mantissa * power(2, dark.shift)
+}
+
+proof fn floats_rise(low: Bits, high: Bits) {
+  require low <= high
+
+  claim is_in_order(Light.of_float(low), Light.of_float(high))
+
+  (dark, bright) = (Light.of_float(low), Light.of_float(high))
+  if dark.shift != bright.shift {
+    prove dark.shift > bright.shift and dark.mantissa <= 2 * bright.mantissa
+    big.power_of_two_is_monotonic(bright.shift + 1, dark.shift)
+    prove 2 * power(2, bright.shift) <= power(2, dark.shift)
+  } else {
+    prove dark.mantissa <= bright.mantissa
+  }
+}
+
+proof fn stays_reached(curve: Curve, dark: Light, bright: Light, n: Int, d: Int) {
+  require curve.has_no_falling_part(), n > 0, d > 0, is_in_order(dark, bright)
+
+  claim if has_reached(curve, dark, n, d) { has_reached(curve, bright, n, d) }
+
+  (slope, end, p) = (curve.toe_slope, curve.toe_end, curve.exponent.numerator)
+  (a, b, x, y) = (dark.mantissa, power(2, dark.shift), bright.mantissa, power(2, bright.shift))
+  if is_on_toe(curve, dark) {
+    prove slope.numerator >= 0
+    larger_ratio(slope.numerator * d, n * slope.denominator, a, b, x, y)
+    toe_ends_higher(
+      slope.numerator * d,
+      n * slope.denominator,
+      a,
+      b,
+      end.numerator,
+      end.denominator,
+    )
+  } else {
+    larger_ratio(end.denominator, end.numerator, a, b, x, y)
+    power_part_rises(curve, a, b, x, y, n, d)
+    exponents_multiply(2, dark.shift, p)
+    exponents_multiply(2, bright.shift, p)
+  }
+}
+
+// The power part is at least as high at the light x/y as at a darker a/b.
+proof fn power_part_rises(curve: Curve, a: Int, b: Int, x: Int, y: Int, n: Int, d: Int) {
+  require curve.has_no_falling_part(), d > 0, a >= 0, b > 0, y > 0, a * y <= x * b
+
+  claim if power_is_at_least(curve, a, b, n, d) { power_is_at_least(curve, x, y, n, d) }
+
+  (offset, p, q) = (curve.offset, curve.exponent.numerator, curve.exponent.denominator)
+  big.power_is_nonnegative((offset.numerator + offset.denominator) * d, q)
+  power_grows(a * y, x * b, p)
+  bases_multiply(a, y, p)
+  bases_multiply(x, b, p)
+  (weight, goal) = (exact_weight(curve, d), exact_goal(curve, n, d))
+  larger_ratio(weight, goal, power(a, p), power(b, p), power(x, p), power(y, p))
+}
+
+// If weight * a/b is at least the goal, then so is weight * x/y, for a larger x/y.
+proof fn larger_ratio(weight: Int, goal: Int, a: Int, b: Int, x: Int, y: Int) {
+  require weight >= 0, b > 0, y > 0, a * y <= x * b
+
+  claim if weight * a >= goal * b { weight * x >= goal * y }
+
+  prove weight * a * y <= weight * x * b
+  prove if weight * a >= goal * b { weight * a * y >= goal * b * y }
+}
+
+// The same, with strict inequalities.
+proof fn toe_ends_higher(weight: Int, goal: Int, a: Int, b: Int, x: Int, y: Int) {
+  require weight >= 0, goal > 0, b > 0, y > 0, a * y < x * b
+
+  claim if weight * a >= goal * b { weight * x > goal * y }
+
+  if weight * a >= goal * b {
+    prove weight > 0
+    prove weight * a * y < weight * x * b
+    prove weight * a * y >= goal * b * y
+  }
+}
+
+// A curve that has reached a signal is still there, unless it falls over it.
+proof fn reached_is_at_least(curve: Curve, light: Light, n: Int, d: Int) {
+  require curve.has_no_falling_part(), curve.toe_end.numerator >= 0
+  require n > 0, d > 0, not falls_over(curve, n, d)
+
+  claim has_reached(curve, light, n, d) == is_at_least(curve, light, n, d)
+
+  if not is_on_toe(curve, light) {
+    end = curve.toe_end
+    power_part_rises(
+      curve,
+      end.numerator,
+      end.denominator,
+      light.mantissa,
+      power(2, light.shift),
+      n,
+      d,
+    )
+    exponents_multiply(2, light.shift, curve.exponent.numerator)
+  }
+}
+
+// Every curve ends at 1.
+proof fn white_reaches_all(curve: Curve, n: Int, d: Int) {
+  require curve.has_no_falling_part(), curve.toe_end.numerator <= curve.toe_end.denominator
+  require 0 < n <= d
+
+  claim has_reached(curve, Light.of_float(white_bits), n, d)
+
+  (a, b) = (curve.offset.numerator, curve.offset.denominator)
+  (p, q) = (curve.exponent.numerator, curve.exponent.denominator)
+  prove Light.of_float(white_bits) == Light { mantissa: 1 << 23, shift: 23 }
+  big.power_of_two_is_shift(23)
+  exponents_multiply(2, 23, p)
+  power_grows(max(n * b + d * a, 0), (a + b) * d, q)
+  prove exact_weight(curve, d) >= exact_goal(curve, n, d)
+}
+
+proof fn bases_multiply(a: Int, b: Int, n: Int) {
+  claim power(a * b, n) == power(a, n) * power(b, n)
+
+  if n > 0 { bases_multiply(a, b, n - 1) }
+}
+
+proof fn exponents_multiply(base: Int, m: Int, n: Int) {
+  require m >= 0, n >= 0
+
+  claim power(power(base, m), n) == power(base, m * n)
+
+  if n > 0 {
+    exponents_multiply(base, m, n - 1)
+    big.exponents_add(base, m, m * (n - 1))
+  }
+}
