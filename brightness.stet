@@ -48,6 +48,9 @@ pub fn Table.new(curve: Curve, max_level: MaxLevel) -> Table fails Refusal {
   // A curve that doubles back is refused.
   claim if not curve.has_no_falling_part() or falls_at_joint(curve, max_level) { fails }
 
+  // A curve is only refused for a fault that it has.
+  claim if fails refusal { placing.deserves(curve, max_level, refusal) }
+
   // Each level starts just where the exact curve comes within half a level of it.
   claim if succeeds { placing.are_exact(result.buckets.starts, curve, max_level) }
 

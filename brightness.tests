@@ -98,6 +98,35 @@ test "any curve's boundaries agree with its formula" (
   }
 }
 
+// Returns the level that the formula gives a signal. A tie goes down if `nudge` is negative.
+fn rounded(signal: F64, max_level: Int, nudge: F64 = 1e-11) -> Int {
+  (signal * F64(max_level) + 0.5 + nudge).floor().to_int_clamped(0, max_level)
+}
+
+test "a step at the joint is refused just when the formula falls too far or skips a level" (
+  p: Term,
+  q: Term,
+  twelfths: Term,
+  max_level: FewLevels,
+) {
+  (power, end) = (Curve { exponent: Fraction(p, q) }, F64(twelfths) / 12.0)
+  start = signal(power, end)
+  for fall in [-0.1, -0.01, -1e-5, 1e-5, 1.52e-5, 1.53e-5, 0.01] {
+    slope = Fraction((max(start + fall, 0.0) / end * 1e9).to_int_clamped(), 1_000_000_000)
+    curve = Curve { ..power, toe_slope: slope, toe_end: Fraction(twelfths, 12) }
+    top = slope.approximate() * end
+    after = if F32(end) >= end { F32(end) } else { F32(end).nextafter(1.0) }
+    skipped = rounded(signal(curve, after.nextafter(0.0)), max_level) + 1
+    if fall > 1.0 / 65_535.0 or rounded(top, max_level, nudge: -1e-11) > rounded(start, max_level) {
+      expect Table(curve, max_level) fails :doubles_back(:joint)
+    } else if skipped < rounded(signal(curve, after), max_level) {
+      expect Table(curve, max_level) fails :skips_level(level) and level == skipped
+    } else {
+      expect_consistent(Table(curve, max_level))
+    }
+  }
+}
+
 type Positive = Int where it > 0
 
 test "wild numbers give a sound table or a refusal" (

@@ -1,7 +1,7 @@
 // Divides the floats from 0 to 1 among a curve's levels, or refuses the curve.
 import ./curve { Curve }
-import ./exact { white_bits }
-import ./meaning { falls_at_joint, falls_over, is_boundary }
+import ./exact { Bits, white_bits }
+import ./meaning { falls_at_joint, falls_over, is_boundary, rounds_to }
 import ./rising { first_float_is_boundary }
 import ./ruler { Ruler }
 
@@ -30,6 +30,21 @@ Refusal is Shown {
   }
 }
 
+// Whether a curve really has the fault that it's refused for.
+pub spec fn deserves(curve: Curve, max_level: Int, refusal: Refusal) -> Bool {
+  (exponent, offset, end) = (curve.exponent, curve.offset, curve.toe_end)
+  match refusal {
+    :exponent_out_of_range =>
+      exponent.numerator <= 0 or max(exponent.numerator, exponent.denominator) >= 1 << 32
+    :toe_end_out_of_range => end.numerator < 0 or end.numerator > end.denominator
+    :doubles_back(:toe) => end.numerator > 0 and curve.toe_slope.numerator < 0
+    :doubles_back(:joint) => falls_at_joint(curve, max_level)
+    :doubles_back(:power) => offset.denominator + offset.numerator < 0
+    :skips_level(level) => level <= max_level
+      and every bits: Bits { not rounds_to(curve, max_level, bits, level) }
+  }
+}
+
 // A float's bits, in half the space of Bits.
 type StoredBits = u32 where it <= white_bits
 
@@ -54,6 +69,8 @@ pub fn Levels.new(curve: Curve, max_level: MaxLevel) -> Levels fails Refusal {
   claim if succeeds {
     curve.has_no_falling_part() and not falls_at_joint(curve, max_level)
   }
+
+  claim if fails refusal { deserves(curve, max_level, refusal) }
 
   check_shape(curve)
 

@@ -40,6 +40,15 @@ pub spec fn is_at_least(curve: Curve, light: Light, n: Int, d: Int) -> Bool {
   }
 }
 
+// Whether the curve rounds a float to this level. That's when its signal is within half a level,
+// and a tie goes up. A signal that's out of range gets the nearest end.
+pub spec fn rounds_to(curve: Curve, max_level: Int, bits: Bits, level: Int) -> Bool {
+  light = Light.of_float(bits)
+  0 <= level <= max_level
+    and (level == 0 or is_at_least(curve, light, 2 * level - 1, 2 * max_level))
+    and (level == max_level or not is_at_least(curve, light, 2 * level + 1, 2 * max_level))
+}
+
 // Whether the signal is below n/d at every float before this one, and at no float from it on.
 pub spec fn is_boundary(first: Int, curve: Curve, n: Int, d: Int) -> Bool {
   every bits: Bits {
