@@ -11,9 +11,10 @@ pub module
 
 import ./buckets { Buckets }
 import ./curve as curves
+import ./exact { white_bits }
 import ./fraction
 import ./levels as placing
-import ./meaning { falls_at_joint }
+import ./meaning { falls_at_joint, is_nearest }
 import ./palette { Palette, prefetch_start }
 import ./search { first_passing }
 
@@ -38,21 +39,29 @@ NoSuchLevel is Shown {
 }
 
 // Converts in both directions, for one curve and one number of levels.
-pub type Table { pub readonly max_level: MaxLevel, buckets: Buckets, palette: Palette }
-  where palette.lights.size == max_level + 1 and buckets.max_level == max_level
+pub type Table {
+  pub readonly max_level: MaxLevel,
+  curve: ProofOnly<Curve>,
+  buckets: Buckets,
+  palette: Palette,
+} where palette.lights.size == max_level + 1 and buckets.max_level == max_level
+  // Each level starts just where the exact curve comes within half a level of it.
+  claim @buckets.starts.size == @max_level + 1
+  claim placing.are_exact(@buckets.starts, @curve, @max_level)
+
+  claim every level, light in @palette.lights {
+    light.bits() <= white_bits and is_nearest(@curve, @max_level, light.bits(), level)
+  }
 
 // Builds a table whose levels run from 0 to max_level, which is 255 for 8 bits.
 pub fn Table.new(curve: Curve, max_level: MaxLevel) -> Table fails Refusal {
-  claim if succeeds { result.max_level == max_level }
+  claim if succeeds { result.curve == curve and result.max_level == max_level }
 
   // A curve that doubles back is refused.
   claim if not curve.has_no_falling_part() or falls_at_joint(curve, max_level) { fails }
 
   // A curve is only refused for a fault that it has.
   claim if fails refusal { placing.deserves(curve, max_level, refusal) }
-
-  // Each level starts just where the exact curve comes within half a level of it.
-  claim if succeeds { placing.are_exact(result.buckets.starts, curve, max_level) }
 
   // Each level decodes to a float between its own boundaries.
   claim if succeeds {
@@ -66,6 +75,7 @@ pub fn Table.new(curve: Curve, max_level: MaxLevel) -> Table fails Refusal {
   levels = placing.Levels(curve, max_level)
   Table {
     max_level,
+    curve: proof_only(curve),
     buckets: Buckets(levels.starts),
     palette: Palette(levels.lights.map(bits => F32.from_bits(bits))),
   }
@@ -79,6 +89,9 @@ pub fn Table.encode(self, light: F32) -> u16 { @buckets.level(light) }
 pub fn Table.decode(self, level: u16) -> F32 fails NoSuchLevel {
   claim fails == (level > @max_level)
   claim if fails error { error.level == level and error.max_level == @max_level }
+  claim if succeeds {
+    result.bits() <= white_bits and is_nearest(@curve, @max_level, result.bits(), level)
+  }
 
   @check(level)
   @palette.lights[level]

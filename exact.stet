@@ -17,6 +17,9 @@ pub type Bits = Int where 0 <= it <= white_bits
 // The number mantissa / 2^shift, which is a float or lies halfway between two.
 pub data Light { mantissa: Size, shift: u8 }
 
+// The number times 2^255, which is whole.
+spec fn Light.scaled(self) -> Int { @mantissa * power(2, 255 - @shift) }
+
 // Returns the value of a float.
 pub fn Light.of_float(bits: Bits) -> Light {
   exponent = bits / (1 << 23)
@@ -27,6 +30,10 @@ pub fn Light.of_float(bits: Bits) -> Light {
 
 // Returns the number that's halfway from a float to the next one.
 pub fn Light.halfway_after(bits: Bits) -> Light {
+  claim if bits < white_bits {
+    2 * result.scaled() == Light.of_float(bits).scaled() + Light.of_float(bits + 1).scaled()
+  }
+
   float = Light.of_float(bits)
   Light { mantissa: 2 * float.mantissa + 1, shift: float.shift + 1 }
 }

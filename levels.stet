@@ -1,8 +1,8 @@
 // Divides the floats from 0 to 1 among a curve's levels, or refuses the curve.
 import ./curve { Curve }
-import ./exact { Bits, white_bits }
-import ./meaning { falls_at_joint, falls_over, is_boundary, rounds_to }
-import ./rising { first_float_is_boundary }
+import ./exact { Bits, Light, white_bits }
+import ./meaning { falls_at_joint, falls_over, has_reached, is_boundary, is_nearest, rounds_to }
+import ./rising { first_float_is_boundary, stays_reached_halfway }
 import ./ruler { Ruler }
 
 // The level that white is stored as, such as 255 for 8 bits.
@@ -70,6 +70,10 @@ pub fn Levels.new(curve: Curve, max_level: MaxLevel) -> Levels fails Refusal {
     curve.has_no_falling_part() and not falls_at_joint(curve, max_level)
   }
 
+  claim if succeeds {
+    every level, light in result.lights { is_nearest(curve, max_level, light, level) }
+  }
+
   claim if fails refusal { deserves(curve, max_level, refusal) }
 
   check_shape(curve)
@@ -91,14 +95,40 @@ pub fn Levels.new(curve: Curve, max_level: MaxLevel) -> Levels fails Refusal {
     starts.push(u32(start))
   }
 
-  // Where the curve jumps or is very steep, the float that's nearest to a level's exact light can
-  // belong to a neighbor. So the search stays inside the level.
-  lights: List<StoredBits> = List.filled_by(starts.size, level => {
-    last = if level == max_level { white_bits } else { starts[level + 1] - 1 }
-    u32(ruler.nearest_float_to(2 * level, starts[level], last))
-  })
-
+  lights = List.filled_by(starts.size, level => nearest_in_level(ruler, starts, level))
   Levels { starts, lights }
+}
+
+// Where the curve jumps or is very steep, the float that's nearest to a level's exact light can
+// belong to a neighbor. So the search stays inside the level.
+inline fn nearest_in_level(ruler: Ruler, starts: [StoredBits], level: Size) -> StoredBits {
+  spec curve = ruler.curve
+  spec max_level = starts.size - 1
+
+  proved require level <= max_level, ruler.steps == 2 * max_level, starts[0] == 0
+  proved require curve.has_no_falling_part(), are_exact(starts, curve, max_level)
+
+  claim starts[level] <= result and (level == max_level or result < starts[level + 1])
+  claim is_nearest(curve, max_level, result, level)
+
+  first = starts[level]
+  last = if starts.get(level + 1) is some(next) { next - 1 } else { white_bits }
+  prove every bits: Bits {
+    rounds_to(curve, max_level, bits, level) == (first <= bits <= last)
+  }
+
+  nearest = ruler.nearest_float_to(2 * level, first, last)
+  prove every dark in Int(first)..last {
+    has_reached(curve, Light.halfway_after(dark), 2 * level, 2 * max_level) == (nearest <= dark)
+  } by {
+    if nearest <= dark {
+      stays_reached_halfway(curve, nearest, dark, 2 * level, 2 * max_level)
+    } else {
+      stays_reached_halfway(curve, dark, nearest - 1, 2 * level, 2 * max_level)
+    }
+  }
+
+  u32(nearest)
 }
 
 // Refuses what would be wrong with any number of levels.

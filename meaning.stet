@@ -9,7 +9,7 @@
 // or when n * b + a * d is negative.
 import big { power }
 import ./curve { Curve }
-import ./exact { Bits, Light }
+import ./exact { Bits, Light, white_bits }
 
 pub spec fn exact_weight(curve: Curve, d: Int) -> Int {
   power((curve.offset.numerator + curve.offset.denominator) * d, curve.exponent.denominator)
@@ -72,6 +72,17 @@ pub spec fn has_reached(curve: Curve, light: Light, n: Int, d: Int) -> Bool {
   toe_has_passed
     or exact_weight(curve, d) * power(light.mantissa, p)
       >= exact_goal(curve, n, d) * power(2, light.shift * p)
+}
+
+// Whether this is the level's float that's nearest to its exact light, which is where the curve
+// first reaches the level's signal. Of two neighboring floats, the darker wins if that light comes
+// no later than halfway between them.
+pub spec fn is_nearest(curve: Curve, max_level: Int, bits: Bits, level: Int) -> Bool {
+  rounds_to(curve, max_level, bits, level) and every dark in 0..white_bits {
+    if rounds_to(curve, max_level, dark, level) and rounds_to(curve, max_level, dark + 1, level) {
+      has_reached(curve, Light.halfway_after(dark), 2 * level, 2 * max_level) == (bits <= dark)
+    }
+  }
 }
 
 // Whether the power part starts below the signal n/d.

@@ -34,6 +34,19 @@ pub proof fn first_float_is_boundary(curve: Curve, first: Bits, n: Int, d: Int) 
   }
 }
 
+// A curve that has reached a signal halfway after one float has reached it halfway after a later
+// one.
+pub proof fn stays_reached_halfway(curve: Curve, low: Bits, high: Bits, n: Int, d: Int) {
+  require curve.has_no_falling_part(), n >= 0, d > 0, low <= high
+
+  claim if has_reached(curve, Light.halfway_after(low), n, d) {
+    has_reached(curve, Light.halfway_after(high), n, d)
+  }
+
+  floats_rise(low, high)
+  stays_reached(curve, Light.halfway_after(low), Light.halfway_after(high), n, d)
+}
+
 spec fn is_in_order(dark: Light, bright: Light) -> Bool {
   dark.mantissa * power(2, bright.shift) <= bright.mantissa * power(2, dark.shift)
 }
@@ -42,19 +55,29 @@ proof fn floats_rise(low: Bits, high: Bits) {
   require low <= high
 
   claim is_in_order(Light.of_float(low), Light.of_float(high))
+  claim is_in_order(Light.halfway_after(low), Light.halfway_after(high))
 
-  (dark, bright) = (Light.of_float(low), Light.of_float(high))
-  if dark.shift != bright.shift {
-    prove dark.shift > bright.shift and dark.mantissa <= 2 * bright.mantissa
+  octaves_rise(Light.of_float(low), Light.of_float(high))
+  octaves_rise(Light.halfway_after(low), Light.halfway_after(high))
+}
+
+proof fn octaves_rise(dark: Light, bright: Light) {
+  claim if dark.shift == bright.shift and dark.mantissa <= bright.mantissa {
+    is_in_order(dark, bright)
+  }
+
+  claim if dark.shift > bright.shift and dark.mantissa <= 2 * bright.mantissa {
+    is_in_order(dark, bright)
+  }
+
+  if dark.shift > bright.shift {
     big.power_of_two_is_monotonic(bright.shift + 1, dark.shift)
     prove 2 * power(2, bright.shift) <= power(2, dark.shift)
-  } else {
-    prove dark.mantissa <= bright.mantissa
   }
 }
 
 proof fn stays_reached(curve: Curve, dark: Light, bright: Light, n: Int, d: Int) {
-  require curve.has_no_falling_part(), n > 0, d > 0, is_in_order(dark, bright)
+  require curve.has_no_falling_part(), n >= 0, d > 0, is_in_order(dark, bright)
 
   claim if has_reached(curve, dark, n, d) { has_reached(curve, bright, n, d) }
 
@@ -106,11 +129,11 @@ proof fn larger_ratio(weight: Int, goal: Int, a: Int, b: Int, x: Int, y: Int) {
 
 // The same, with strict inequalities.
 proof fn toe_ends_higher(weight: Int, goal: Int, a: Int, b: Int, x: Int, y: Int) {
-  require weight >= 0, goal > 0, b > 0, y > 0, a * y < x * b
+  require weight >= 0, b > 0, y > 0, a * y < x * b
 
-  claim if weight * a >= goal * b { weight * x > goal * y }
+  claim if goal > 0 and weight * a >= goal * b { weight * x > goal * y }
 
-  if weight * a >= goal * b {
+  if goal > 0 and weight * a >= goal * b {
     prove weight > 0
     prove weight * a * y < weight * x * b
     prove weight * a * y >= goal * b * y
