@@ -57,7 +57,9 @@ pub fn Buckets.new(starts: [u32]) -> Buckets {
   layout = Layout(starts)
   var entries = List<u32>(), level = 0, crowd_start = 0, crowd_end = 0
   entries.reserve(layout.bucket_count)
-  layout.each_bucket((first, end) => {
+  var first = Int(layout.origin)
+  while first <= white_bits {
+    end = layout.next_bucket(first)
     while starts.get(level + 1) is some(next) and next <= first { level += 1 }
     var entry = level * one_level
     if starts.get(level + 1) is some(next) and next < end { entry += one_level - next % one_level }
@@ -66,7 +68,9 @@ pub fn Buckets.new(starts: [u32]) -> Buckets {
       if crowd_end == 0 { crowd_start = first }
       crowd_end = end
     }
-  })
+
+    first = end
+  }
 
   is_simple = layout.is_uniform and crowd_end == 0
   kept_starts: List<u32> = if crowd_end > 0 or starts.size <= max_kept_starts { starts } else { [] }

@@ -27,7 +27,10 @@ fn starts_with(gaps: [Gap]) -> List<u32> {
 fn Buckets.telling_lights(self, starts: [u32]) -> List<F32> {
   var lights: List<F32> = [-0.0, -0.5, 1.0, 1.5, F32.infinity(), -F32.infinity(), F32.nan()]
   var edges: List<u32> = [@layout.origin]
-  @layout.each_bucket((_, end) => edges.push(u32(end)))
+  while edges.last() is some(edge) and edge <= white_bits {
+    edges.push(u32(@layout.next_bucket(edge)))
+  }
+
   for bits in starts + edges {
     lights.extend([F32.from_bits(bits), F32.from_bits(bits).nextafter(-1.0)])
   }

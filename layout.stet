@@ -4,7 +4,7 @@
 // Boundaries are usually much closer in bright light than in dark. So the floats are first divided
 // into zones by their top byte, which stands for two octaves, and each zone has its own shift. The
 // darkest zone goes all the way down to 0.
-import ./exact { white_bits }
+import ./exact { Bits, white_bits }
 
 // The floats of a bucket differ only in this many bits, or fewer.
 pub const max_shift = 16
@@ -41,14 +41,51 @@ pub type Layout {
   pub readonly is_uniform: Bool,
   pub readonly bucket_count: Size,
 }
+  claim @origin < white_bits and @origin % (1 << max_shift) == 0
+  claim every zone in 0..zone_count { is_numbered_on(zone, @shifts, @bases, @origin) }
+  claim every top_byte, same in @zones {
+    zone = max(top_byte - darkest_top_byte, 0)
+    same.shift == @shifts[zone] and same.base == @bases[zone]
+  }
+  claim if @is_uniform {
+    every zone in 0..zone_count { @shifts[zone] == @shifts[0] and @bases[zone] == @bases[0] }
+  }
+
+// Whether a zone's buckets are numbered from 0 at the origin, or else on from the zone before.
+spec fn is_numbered_on(zone: Size, shifts: Shifts, bases: [Base; zone_count], origin: Int) -> Bool {
+  require zone < zone_count
+
+  start = (darkest_top_byte + zone) << zone_shift
+  if zone == 0 or start <= origin { return bases[zone] == origin >> shifts[zone] }
+  (start >> shifts[zone]) - bases[zone] == (start >> shifts[zone - 1]) - bases[zone - 1]
+}
+
+// The number of a float's bucket, which each of the three lookups below has to give.
+pub spec fn Layout.number(self, bits: Int) -> Int {
+  zone = ((bits >> zone_shift) - darkest_top_byte).clamp(0, zone_count - 1)
+  (bits >> @shifts[zone]) - @bases[zone]
+}
+
+// Light that's out of range falls in the bucket at that end, or beyond it.
+pub proof fn Layout.ends_are_in_order(self, bits: u32) {
+  claim @number(@origin) == 0
+  claim if bits <= @origin { @number(bits) <= 0 }
+  claim if bits >= white_bits { @number(bits) >= @number(white_bits) }
+}
 
 // Takes the bits of each level's first float.
 pub fn Layout.new(starts: [u32]) -> Layout {
+  proved require starts.size >= 2, starts[1] <= white_bits
+
   // Darker light is looked up in the first bucket, so that one has to be all black, or start at 0.
+  claim result.origin == 0 or result.origin + (1 << max_shift) <= starts[1]
+
   origin = max(Int(starts[1] >> max_shift) - 1, 0) << max_shift
   shifts = choose_shifts(starts, origin)
   var bases: [Base; zone_count] = [0; zone_count], bucket_count = 0
   for zone, shift in shifts {
+    invariant every done in 0..zone { is_numbered_on(done, shifts, bases, origin) }
+
     (from, to) = leading_bits(zone, shift, origin)
     bases[zone] = i32(from - bucket_count)
     bucket_count += to - from
@@ -103,16 +140,22 @@ fn leading_bits(zone: Size, shift: Shift, origin: Size) -> (Int, Int) {
   (max(start, origin) >> shift, max(end, origin) >> shift)
 }
 
-// Calls `visit` on each bucket in order, with the bits of its first float and of the one after it.
-pub inline fn Layout.each_bucket(self, visit: fn(Int, Int)) {
-  for zone, shift in @shifts {
-    (from, to) = leading_bits(zone, shift, @origin)
-    for leading in from..to { visit(leading << shift, (leading + 1) << shift) }
-  }
+// Returns the bits of the next bucket's first float.
+pub inline fn Layout.next_bucket(self, bits: Bits) -> Size {
+  proved require bits >= @origin
+
+  claim bits < result and @number(result) == @number(bits) + 1
+  claim (result - 1) >> max_shift == bits >> max_shift
+  claim every other in bits..result { @number(other) == @number(bits) }
+
+  shift = @zones[bits >> zone_shift].shift
+  ((bits >> shift) + 1) << shift
 }
 
 // Returns the bucket of a float from the origin to white.
 pub inline fn Layout.bucket(self, bits: u32) -> Int {
+  claim result == @number(bits)
+
   zone = @zones[bits >> zone_shift]
   Int(bits >> zone.shift) - zone.base
 }
@@ -120,12 +163,18 @@ pub inline fn Layout.bucket(self, bits: u32) -> Int {
 // The same as `bucket`, for vector code. It takes any float that isn't negative, and its result is
 // out of range if the float is.
 pub inline fn Layout.zoned_bucket(self, bits: u32) -> i32 {
+  claim result == @number(bits)
+
   zone = zone_of(bits)
   i32(bits >> @shifts[zone]) - @bases[zone]
 }
 
 // The same as `zoned_bucket`, for a layout that's uniform.
-pub inline fn Layout.uniform_bucket(self, bits: u32) -> i32 { i32(bits >> @shifts[0]) - @bases[0] }
+pub inline fn Layout.uniform_bucket(self, bits: u32) -> i32 {
+  claim if @is_uniform { result == @number(bits) }
+
+  i32(bits >> @shifts[0]) - @bases[0]
+}
 
 inline fn zone_of(bits: u32) -> u32 {
   min((bits >> zone_shift).saturating_sub(darkest_top_byte), zone_count - 1)
