@@ -14,7 +14,7 @@ import ./curve as curves
 import ./exact { white_bits }
 import ./fraction
 import ./levels as placing
-import ./meaning { falls_at_joint, is_nearest }
+import ./meaning { clamped, falls_at_joint, is_nearest, rounds_to }
 import ./palette { Palette, prefetch_start }
 import ./search { first_passing }
 
@@ -83,7 +83,12 @@ pub fn Table.new(curve: Curve, max_level: MaxLevel) -> Table fails Refusal {
 
 // Returns the level that the exact curve rounds this light to. A tie rounds up. Negative light and
 // NaN give 0, and light above 1 gives the highest level.
-pub fn Table.encode(self, light: F32) -> u16 { @buckets.level(light) }
+pub fn Table.encode(self, light: F32) -> u16 {
+  claim rounds_to(@curve, @max_level, clamped(light), result)
+  claim never panics
+
+  @buckets.level(light)
+}
 
 // Returns the float that's nearest to a level's exact light, of those that encode to that level.
 pub fn Table.decode(self, level: u16) -> F32 fails NoSuchLevel {

@@ -8,6 +8,7 @@
 // A bucket that has several boundaries is crowded. Its floats are searched for.
 import ./exact { white_bits }
 import ./layout { Layout, max_shift }
+import ./meaning { clamped }
 
 const one_level = 1 << max_shift
 
@@ -46,6 +47,42 @@ pub type Buckets {
 }
   where 1 <= entries.size <= white_bits
     and entries.all(entry => entry <= Int(max_level) * one_level)
+  claim @starts.size == @max_level + 1 and @starts[0] == 0 and @starts[@max_level] <= white_bits
+  claim every high in 0..@starts.size {
+    every low in 0..high { @starts[low] < @starts[high] }
+  }
+  claim @kept_starts == @starts or (@kept_starts.is_empty() and @crowd_end == 0)
+  claim if @is_simple { @layout.is_uniform and @crowd_end == 0 }
+  claim every bits in Int(@layout.origin)..white_bits + 1 {
+    is_served(bits, @layout, @entries, @starts, @crowd_start, @crowd_end)
+  }
+
+  // The first entry also serves for darker light, and the last for brighter.
+  claim @layout.origin == 0 or (@entries[0] == 0 and is_in_level(@starts, @layout.origin, 0))
+  claim @layout.number(white_bits) == @entries.size - 1
+  claim @entries[@entries.size - 1] == @max_level * one_level
+
+// Whether a float is between a level's boundaries.
+pub spec fn is_in_level(starts: [u32], bits: Int, level: Int) -> Bool {
+  0 <= level < starts.size
+    and starts[level] <= bits
+    and (level == starts.size - 1 or bits < starts[level + 1])
+}
+
+// Whether a float's entry gives its level. Among the crowded buckets, it may give a lower one.
+spec fn is_served(
+  bits: Int,
+  layout: Layout,
+  entries: [u32],
+  starts: [u32],
+  crowd_start: Int,
+  crowd_end: Int,
+) -> Bool {
+  entry = entries.get(layout.number(bits)) else return false
+  level = (entry + bits % one_level) / one_level
+  is_in_level(starts, bits, level)
+    or (crowd_start <= bits < crowd_end and 0 <= level < starts.size and starts[level] <= bits)
+}
 
 // Takes the bits of each level's first float.
 pub fn Buckets.new(starts: [u32]) -> Buckets {
@@ -57,12 +94,32 @@ pub fn Buckets.new(starts: [u32]) -> Buckets {
   layout = Layout(starts)
   var entries = List<u32>(), level = 0, crowd_start = 0, crowd_end = 0
   entries.reserve(layout.bucket_count)
+  proof layout.ends_are_in_order(0)
   var first = Int(layout.origin)
   while first <= white_bits {
+    invariant layout.origin <= first and entries.size == layout.number(first)
+    invariant 0 <= level < starts.size and starts[level] <= first
+    invariant 0 <= crowd_start <= crowd_end <= first
+    invariant every bits in Int(layout.origin)..first {
+      is_served(bits, layout, entries, starts, crowd_start, crowd_end)
+    }
+
+    invariant layout.origin == 0 or first == layout.origin or entries.first() == 0
+    invariant if first > white_bits {
+      layout.number(white_bits) == entries.size - 1
+        and entries.size > 0
+        and entries[entries.size - 1] == (starts.size - 1) * one_level
+    }
+
     end = layout.next_bucket(first)
     while starts.get(level + 1) is some(next) and next <= first { level += 1 }
     var entry = level * one_level
     if starts.get(level + 1) is some(next) and next < end { entry += one_level - next % one_level }
+    prove every bits in first..end {
+      (entry + bits % one_level) / one_level
+        == level + Int(level + 1 < starts.size and starts[level + 1] <= bits)
+    }
+
     entries.push(u32(entry))
     if starts.get(level + 2) is some(second) and second < end {
       if crowd_end == 0 { crowd_start = first }
@@ -88,10 +145,14 @@ pub fn Buckets.new(starts: [u32]) -> Buckets {
 
 // Returns a float's level. NaN and negative light are black, and light above 1 is white.
 pub inline fn Buckets.level(self, light: F32) -> u16 {
+  claim is_in_level(@starts, clamped(light), result)
+
   // Each of these is one instruction, and the first takes care of NaN.
   black = F32.from_bits(@layout.origin)
   raised = if light > black { light } else { black }
   bits = (if raised < 1.0 { raised } else { F32(1.0) }).bits()
+  prove bits == max(clamped(light), @layout.origin)
+  prove is_served(bits, @layout, @entries, @starts, @crowd_start, @crowd_end)
   low = bits % one_level
   if @is_simple {
     return u16(correct(@entries[@layout.uniform_bucket(bits)], low))
@@ -190,6 +251,10 @@ inline fn Buckets.may_be_crowded(self, bits: u32) -> Bool {
 
 // Returns the level of a float that's known to have reached `least`.
 fn Buckets.search(self, bits: u32, least: u16) -> u16 {
+  proved require @crowd_end > 0, least <= @max_level, @starts[least] <= bits
+
+  claim is_in_level(@starts, bits, result)
+
   later = @kept_starts[Int(least) + 1..]
   if later.is_empty() or later[0] > bits { return least }
   least + u16(later.partition_point(start => start <= bits))

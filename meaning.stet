@@ -11,6 +11,12 @@ import big { power }
 import ./curve { Curve }
 import ./exact { Bits, Light, white_bits }
 
+// The float that a light is encoded as. NaN and negative light are black, and light above 1 is
+// white.
+pub spec fn clamped(light: F32) -> Bits {
+  if light.is_nan() or light <= 0.0 { 0 } else if light >= 1.0 { white_bits } else { light.bits() }
+}
+
 pub spec fn exact_weight(curve: Curve, d: Int) -> Int {
   power((curve.offset.numerator + curve.offset.denominator) * d, curve.exponent.denominator)
 }
