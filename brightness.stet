@@ -98,12 +98,19 @@ pub fn Table.decode(self, level: u16) -> F32 fails NoSuchLevel {
     result.bits() <= white_bits and is_nearest(@curve, @max_level, result.bits(), level)
   }
 
+  claim never panics
+
   @check(level)
   @palette.lights[level]
 }
 
 // Returns a level's lower boundary, which is the first float from 0 up that encodes to it.
 pub fn Table.darkest(self, level: u16) -> F32 fails NoSuchLevel {
+  claim fails == (level > @max_level)
+  claim if fails error { error.level == level and error.max_level == @max_level }
+  claim if succeeds { result.bits() == @buckets.starts[level] }
+  claim never panics
+
   @check(level)
   if @buckets.kept_starts.get(level) is some(start) { return F32.from_bits(start) }
   if level == 0 { return 0.0 }
