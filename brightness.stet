@@ -129,7 +129,8 @@ pub simd fn Table.encode_row(self, lights: [F32], edit levels: [u16]) {
   require levels.size == lights.size
 
   claim never allocates
-  tested claim every i, light in lights { levels[i] == @encode(light) }
+  claim never panics
+  claim every i, light in lights { levels[i] == @encode(light) }
 
   @buckets.fill(lights, edit levels, level => u16(level))
 }
@@ -139,7 +140,8 @@ pub simd fn Table.encode_bytes(self, lights: [F32], edit levels: [u8]) {
   require levels.size == lights.size, @max_level <= 255
 
   claim never allocates
-  tested claim every i, light in lights { levels[i] == @encode(light) }
+  claim never panics
+  claim every i, light in lights { levels[i] == @encode(light) }
 
   @buckets.fill(lights, edit levels, level => u8(level))
 }

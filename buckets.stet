@@ -146,6 +146,7 @@ pub fn Buckets.new(starts: [u32]) -> Buckets {
 // Returns a float's level. NaN and negative light are black, and light above 1 is white.
 pub inline fn Buckets.level(self, light: F32) -> u16 {
   claim is_in_level(@starts, clamped(light), result)
+  claim never panics
 
   // Each of these is one instruction, and the first takes care of NaN.
   black = F32.from_bits(@layout.origin)
@@ -163,8 +164,15 @@ pub inline fn Buckets.level(self, light: F32) -> u16 {
 }
 
 // Sets each item of `levels` to its light's level. `narrow` converts a level to the row's type.
-pub inline fn Buckets.fill<T: Plain>(self, lights: [F32], edit levels: [T], narrow: fn(u32) -> T) {
+pub inline fn Buckets.fill<T: Plain>(
+  self,
+  lights: [F32],
+  edit levels: [T],
+  narrow: pure fn(u32) -> T,
+) {
   require levels.size == lights.size
+
+  claim every i, light in lights { identical(levels[i], narrow(@level(light))) }
 
   if lights.size < block_size {
     for i, light in lights { levels[i] = narrow(@level(light)) }
@@ -175,6 +183,12 @@ pub inline fn Buckets.fill<T: Plain>(self, lights: [F32], edit levels: [T], narr
     @fill_blocks(lights, edit levels, narrow, is_uniform: true)
   } else {
     @fill_blocks(lights, edit levels, narrow, is_uniform: false)
+  }
+
+  prove every light in lights {
+    @may_be_crowded(bits_of(light)) or @uncrowded_level(light) == @level(light)
+  } by {
+    @only_crowds_need_a_search(light)
   }
 
   if @crowd_end == 0 { return }
@@ -188,15 +202,24 @@ inline fn Buckets.fill_blocks<T: Plain>(
   self,
   lights: [F32],
   edit levels: [T],
-  narrow: fn(u32) -> T,
+  narrow: pure fn(u32) -> T,
   is_uniform: Bool,
 ) {
   require levels.size == lights.size, lights.size >= block_size
+
+  proved require if is_uniform { @layout.is_uniform }
+
+  claim every i, light in lights { identical(levels[i], narrow(@uncrowded_level(light))) }
 
   var ring = Ring {}
   @find_buckets(lights, 0, edit ring, is_uniform)
   @find_buckets(lights, block_size, edit ring, is_uniform)
   for block in 0..lights.size by block_size {
+    invariant @is_waiting(lights, block, ring) and @is_waiting(lights, block + block_size, ring)
+    invariant every i in 0..min(block, lights.size) {
+      identical(levels[i], narrow(@uncrowded_level(lights[i])))
+    }
+
     @find_buckets(lights, block + lead, edit ring, is_uniform)
     (at, slot) = (min(block, lights.size - block_size), slot_of(block))
     lights.prefetch(at + prefetch_distance)
@@ -209,6 +232,8 @@ inline fn Buckets.fill_blocks<T: Plain>(
     }
 
     for k in 0..block_size {
+      invariant every i in 0..at + k { identical(levels[i], narrow(@uncrowded_level(lights[i]))) }
+
       levels[at + k] = narrow(correct(entries[k], ring.lows[slot + k]))
     }
   }
@@ -223,6 +248,13 @@ inline fn Buckets.find_buckets(
 ) {
   require lights.size >= block_size
   proved require ring.buckets.all(bucket => bucket < @entries.size)
+  proved require if is_uniform { @layout.is_uniform }
+
+  claim @is_waiting(lights, block, ring)
+  claim every i in 0..ring_size {
+    slot_of(block) <= i < slot_of(block) + block_size
+      or (ring.buckets[i] == (old ring).buckets[i] and ring.lows[i] == (old ring).lows[i])
+  }
 
   (at, slot) = (min(block, lights.size - block_size), slot_of(block))
   for k in 0..block_size {
@@ -233,6 +265,39 @@ inline fn Buckets.find_buckets(
     // Light that's out of range gets the first bucket's level or the last's, whatever its low bits.
     ring.buckets[slot + k] = u32(bucket.clamp(0, i32(@entries.size - 1)))
   }
+}
+
+// Whether the ring has the buckets and low bits of the block that starts at this place in a row.
+spec fn Buckets.is_waiting(self, lights: [F32], block: Int, ring: Ring) -> Bool {
+  require lights.size >= block_size, block >= 0
+
+  (at, slot) = (min(block, lights.size - block_size), block % ring_size / block_size * block_size)
+  every k in 0..block_size {
+    ring.buckets[slot + k] == @row_bucket(lights[at + k])
+      and ring.lows[slot + k] == bits_of(lights[at + k]) % one_level
+  }
+}
+
+// A row clamps a light's bucket, where `level` clamps the light.
+spec fn Buckets.row_bucket(self, light: F32) -> Int {
+  @layout.number(bits_of(light)).clamp(0, @entries.size - 1)
+}
+
+spec fn Buckets.uncrowded_level(self, light: F32) -> u32 {
+  u32((@entries[@row_bucket(light)] + bits_of(light) % one_level) / one_level)
+}
+
+proof fn Buckets.only_crowds_need_a_search(self, light: F32) {
+  claim @may_be_crowded(bits_of(light)) or @uncrowded_level(light) == @level(light)
+
+  bits = bits_of(light)
+  @layout.ends_are_in_order(bits)
+  prove clamped(light) == min(bits, white_bits)
+  if @layout.origin <= bits <= white_bits {
+    prove is_served(bits, @layout, @entries, @starts, @crowd_start, @crowd_end)
+  }
+
+  prove @may_be_crowded(bits) or is_in_level(@starts, clamped(light), @uncrowded_level(light))
 }
 
 // Returns where the block that starts at this place in a row waits in the ring.
