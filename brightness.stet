@@ -72,6 +72,8 @@ pub fn Table.new(curve: Curve, max_level: MaxLevel) -> Table fails Refusal {
     }
   }
 
+  claim terminates
+
   levels = placing.Levels(curve, max_level)
   Table {
     max_level,
@@ -86,6 +88,7 @@ pub fn Table.new(curve: Curve, max_level: MaxLevel) -> Table fails Refusal {
 pub fn Table.encode(self, light: F32) -> u16 {
   claim rounds_to(@curve, @max_level, clamped(light), result)
   claim never panics
+  claim terminates
 
   @buckets.level(light)
 }
@@ -99,6 +102,7 @@ pub fn Table.decode(self, level: u16) -> F32 fails NoSuchLevel {
   }
 
   claim never panics
+  claim terminates
 
   @check(level)
   @palette.lights[level]
@@ -110,6 +114,7 @@ pub fn Table.darkest(self, level: u16) -> F32 fails NoSuchLevel {
   claim if fails error { error.level == level and error.max_level == @max_level }
   claim if succeeds { result.bits() == @buckets.starts[level] }
   claim never panics
+  claim terminates
 
   @check(level)
   if @buckets.kept_starts.get(level) is some(start) { return F32.from_bits(start) }
@@ -130,6 +135,7 @@ pub simd fn Table.encode_row(self, lights: [F32], edit levels: [u16]) {
 
   claim never allocates
   claim never panics
+  claim terminates
   claim every i, light in lights { levels[i] == @encode(light) }
 
   @buckets.fill(lights, edit levels, level => u16(level))
@@ -141,6 +147,7 @@ pub simd fn Table.encode_bytes(self, lights: [F32], edit levels: [u8]) {
 
   claim never allocates
   claim never panics
+  claim terminates
   claim every i, light in lights { levels[i] == @encode(light) }
 
   @buckets.fill(lights, edit levels, level => u8(level))
@@ -152,6 +159,8 @@ pub simd fn Table.decode_row(self, levels: [u16], edit lights: [F32]) fails NoSu
   require lights.size == levels.size
 
   claim never allocates
+  claim never panics
+  claim terminates
   claim fails == levels.any(level => level > @max_level)
   claim if fails { identical(lights, old lights) }
   claim if fails error {
@@ -183,6 +192,8 @@ pub simd fn Table.decode_bytes(self, levels: [u8], edit lights: [F32]) fails NoS
   require lights.size == levels.size
 
   claim never allocates
+  claim never panics
+  claim terminates
   claim fails == levels.any(level => level > @max_level)
   claim if fails { identical(lights, old lights) }
   claim if fails error {

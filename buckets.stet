@@ -90,6 +90,7 @@ pub fn Buckets.new(starts: [u32]) -> Buckets {
   proved require every level in 1..starts.size { starts[level - 1] < starts[level] }
 
   claim result.starts == starts and result.max_level == starts.size - 1
+  claim never panics
 
   layout = Layout(starts)
   var entries = List<u32>(), level = 0, crowd_start = 0, crowd_end = 0
@@ -99,6 +100,7 @@ pub fn Buckets.new(starts: [u32]) -> Buckets {
   while first <= white_bits {
     invariant layout.origin <= first and entries.size == layout.number(first)
     invariant 0 <= level < starts.size and starts[level] <= first
+    invariant entries.all(entry => entry <= (starts.size - 1) * one_level)
     invariant 0 <= crowd_start <= crowd_end <= first
     invariant every bits in Int(layout.origin)..first {
       is_served(bits, layout, entries, starts, crowd_start, crowd_end)

@@ -68,7 +68,7 @@ pub spec fn Layout.number(self, bits: Int) -> Int {
 
 // Light that's out of range falls in the bucket at that end, or beyond it.
 pub proof fn Layout.ends_are_in_order(self, bits: u32) {
-  claim @number(@origin) == 0
+  claim @number(@origin) == 0 and @number(white_bits) < white_bits
   claim if bits <= @origin { @number(bits) <= 0 }
   claim if bits >= white_bits { @number(bits) >= @number(white_bits) }
 }
@@ -76,6 +76,7 @@ pub proof fn Layout.ends_are_in_order(self, bits: u32) {
 // Takes the bits of each level's first float.
 pub fn Layout.new(starts: [u32]) -> Layout {
   proved require starts.size >= 2, starts[1] <= white_bits
+  proved require every level in 1..starts.size { starts[level] > 0 }
 
   // Darker light is looked up in the first bucket, so that one has to be all black, or start at 0.
   claim result.origin == 0 or result.origin + (1 << max_shift) <= starts[1]
@@ -103,6 +104,8 @@ pub fn Layout.new(starts: [u32]) -> Layout {
 // Returns the shifts of the largest buckets that part all the boundaries, or else of the smallest
 // that are allowed.
 fn choose_shifts(starts: [u32], origin: Size) -> Shifts {
+  proved require origin < white_bits, every level in 1..starts.size { starts[level] > 0 }
+
   var shifts: Shifts = [max_shift; zone_count]
   for level in 1..starts.size - 1 {
     // The floats on either side of a level need different leading bits.
@@ -123,6 +126,8 @@ fn choose_shifts(starts: [u32], origin: Size) -> Shifts {
 }
 
 fn count_buckets(shifts: Shifts, origin: Size) -> Int {
+  proved require origin < white_bits
+
   var count = 0
   for zone, shift in shifts {
     (from, to) = leading_bits(zone, shift, origin)
@@ -135,6 +140,10 @@ fn count_buckets(shifts: Shifts, origin: Size) -> Int {
 // Returns the range of leading bits that a zone has buckets for. White starts the last bucket of
 // all.
 fn leading_bits(zone: Size, shift: Shift, origin: Size) -> (Int, Int) {
+  proved require zone < zone_count, origin < white_bits
+
+  claim 0 <= result.0 <= result.1 <= (white_bits >> min_shift) + 1
+
   start = if zone == 0 { 0 } else { (darkest_top_byte + zone) << zone_shift }
   end = min((darkest_top_byte + zone + 1) << zone_shift, white_bits + (1 << shift))
   (max(start, origin) >> shift, max(end, origin) >> shift)
