@@ -73,7 +73,7 @@ fn signal(curve: Curve, light: F64) -> F64 {
   (1.0 + offset) * light.pow(curve.exponent.approximate()) - offset
 }
 
-test "any curve's boundaries agree with its formula" (
+test "any curve's boundaries and decoded lights agree with its formula" (
   p: Term,
   q: Term,
   offset: Hundredths,
@@ -95,6 +95,13 @@ test "any curve's boundaries agree with its formula" (
     halfway = (F64(level) - 0.5) / F64(max_level)
     expect signal(curve, boundary) >= halfway - 1e-14
     expect signal(curve, boundary.nextafter(0.0)) < halfway + 1e-14
+  }
+
+  // A level's exact light is within half a float of the one that it decodes to.
+  for level in u16(0)..=u16(max_level) {
+    (light, exact) = (table.decode(level), F64(level) / F64(max_level))
+    expect signal(curve, (F64(light) + light.nextafter(0.0)) / 2.0) < exact + 1e-14
+    expect signal(curve, (F64(light) + light.nextafter(1.0)) / 2.0) >= exact - 1e-14
   }
 }
 

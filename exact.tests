@@ -14,6 +14,15 @@ test "so are zero, the subnormals and the ends of an octave" {
   expect is_read_exactly(each(0, 1, 0x7f_ffff, 0x80_0000, 0xff_ffff, white_bits - 1, white_bits))
 }
 
+// The claims read floats with the same function as the code does, so no proof would notice a slip.
+test "so is each bit of the fraction, in every octave" {
+  for octave in 0..white_bits by 1 << 23 {
+    for bit in 0..=23 {
+      expect is_read_exactly(octave + (1 << bit)) and is_read_exactly(octave + (1 << bit) - 1)
+    }
+  }
+}
+
 test "a tie is told from the float just below it" {
   // (1/512)^(5/9) is exactly 1/32.
   tie = Monomial { weight: Power(Integer.from_int(32), 9), degree: 5 }

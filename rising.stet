@@ -47,6 +47,33 @@ pub proof fn stays_reached_halfway(curve: Curve, low: Bits, high: Bits, n: Int, 
   stays_reached(curve, Light.halfway_after(low), Light.halfway_after(high), n, d)
 }
 
+// This checks meaning.stet's whole powers against the curve's own formula. At the light (u/v)^q,
+// the fractional power is just (u/v)^p. Such lights come as close as you like to any other.
+pub proof fn whole_powers_agree_with_formula(curve: Curve, u: Int, v: Int, n: Int, d: Int) {
+  require curve.has_no_falling_part(), u >= 0, v > 0, d > 0
+
+  (p, q) = (curve.exponent.numerator, curve.exponent.denominator)
+  (a, b) = (curve.offset.numerator, curve.offset.denominator)
+  (top, bottom) = (power(u, p), power(v, p))
+
+  // The right side is (1 + a/b) * top/bottom - a/b >= n/d.
+  claim power_is_at_least(curve, power(u, q), power(v, q), n, d)
+    == (((a + b) * top - a * bottom) * d >= n * b * bottom)
+
+  (weight, goal) = ((a + b) * d, n * b + d * a)
+  big.power_is_nonnegative(u, p)
+  prove weight * top >= 0
+  power_of_scaled_power(weight, u, p, q)
+  power_of_scaled_power(goal, v, p, q)
+  if goal < 0 {
+    big.power_is_nonnegative(weight * top, q)
+  } else {
+    powers_keep_order(weight * top, goal * bottom, q)
+  }
+
+  prove power_is_at_least(curve, power(u, q), power(v, q), n, d) == (weight * top >= goal * bottom)
+}
+
 spec fn is_in_order(dark: Light, bright: Light) -> Bool {
   dark.mantissa * power(2, bright.shift) <= bright.mantissa * power(2, dark.shift)
 }
@@ -193,4 +220,22 @@ proof fn exponents_multiply(base: Int, m: Int, n: Int) {
     exponents_multiply(base, m, n - 1)
     big.exponents_add(base, m, m * (n - 1))
   }
+}
+
+proof fn power_of_scaled_power(scale: Int, base: Int, p: Int, q: Int) {
+  require p >= 0, q >= 0
+
+  claim power(scale * power(base, p), q) == power(scale, q) * power(power(base, q), p)
+
+  bases_multiply(scale, power(base, p), q)
+  exponents_multiply(base, p, q)
+  exponents_multiply(base, q, p)
+}
+
+proof fn powers_keep_order(a: Int, b: Int, n: Int) {
+  require a >= 0, b >= 0, n > 0
+
+  claim (power(a, n) >= power(b, n)) == (a >= b)
+
+  if a >= b { power_grows(b, a, n) } else { power_grows(a, b, n - 1) }
 }
