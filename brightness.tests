@@ -151,6 +151,18 @@ test "wild numbers give a sound table or a refusal" (
   expect_consistent(table)
 }
 
+type LongTerm = Int where 1 <= it < 1 << 32
+
+// Placing the boundaries isn't proved not to panic, and a file's gamma can have any terms.
+test "so does a gamma with long terms" (p: LongTerm, q: LongTerm, max_level: FewLevels) {
+  table = Table(Curve { exponent: Fraction(p, q) }, max_level) catch :skips_level(_) {
+    expect q > 10 * p or p > 10_000 * q
+    return
+  }
+
+  expect_consistent(table)
+}
+
 test "brighter light never gets a lower level" (a: F32, b: F32, max_level: FewLevels) {
   table = Table(Curve.srgb(), max_level)
   if a <= b { expect table.encode(a) <= table.encode(b) }

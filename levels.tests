@@ -76,3 +76,9 @@ test "level 0 decodes to where a curve with no toe crosses 0" {
   levels = Levels(Curve { exponent: Fraction(1, 2), offset: Fraction(1) }, 255)
   expect floats(levels.lights)[0] == 0.25
 }
+
+test "a toe that ends at 1 may pass white a little, and its offset is still checked" {
+  line = Curve { ..bent_line(Fraction(65_536, 65_535)), toe_end: Fraction(1) }
+  expect Levels(line, 65_535).starts.size == 65_536
+  expect Levels(Curve { ..line, offset: Fraction(-2) }, 255) fails :doubles_back(:power)
+}
