@@ -92,6 +92,11 @@ pub fn Buckets.new(starts: [u32]) -> Buckets {
   claim result.starts == starts and result.max_level == starts.size - 1
   claim never panics
 
+  // This takes an induction, which the loop's proof would otherwise have to repeat.
+  prove every high in 0..starts.size {
+    every low in 0..high { starts[low] < starts[high] }
+  }
+
   layout = Layout(starts)
   var entries = List<u32>(), level = 0, crowd_start = 0, crowd_end = 0
   entries.reserve(layout.bucket_count)
@@ -117,11 +122,15 @@ pub fn Buckets.new(starts: [u32]) -> Buckets {
     while starts.get(level + 1) is some(next) and next <= first { level += 1 }
     var entry = level * one_level
     if starts.get(level + 1) is some(next) and next < end { entry += one_level - next % one_level }
+
+    // The addition carries just for the floats that have reached the next level.
     prove every bits in first..end {
       (entry + bits % one_level) / one_level
         == level + Int(level + 1 < starts.size and starts[level + 1] <= bits)
     }
 
+    // White starts the last bucket, so nothing carries there.
+    prove if end > white_bits { first == white_bits and level == starts.size - 1 }
     entries.push(u32(entry))
     if starts.get(level + 2) is some(second) and second < end {
       if crowd_end == 0 { crowd_start = first }
@@ -195,6 +204,11 @@ pub inline fn Buckets.fill<T: Plain>(
 
   if @crowd_end == 0 { return }
   for i, light in lights {
+    // Only the crowded lights from here on can still be wrong.
+    invariant every j, other in lights {
+      (j >= i and @may_be_crowded(bits_of(other))) or identical(levels[j], narrow(@level(other)))
+    }
+
     if @may_be_crowded(bits_of(light)) { levels[i] = narrow(@level(light)) }
   }
 }

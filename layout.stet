@@ -87,6 +87,11 @@ pub fn Layout.new(starts: [u32]) -> Layout {
   for zone, shift in shifts {
     invariant every done in 0..zone { is_numbered_on(done, shifts, bases, origin) }
 
+    // Only the darkest zone can be wide, so the count stays small enough for a Base.
+    invariant 0
+      <= bucket_count
+      <= if zone == 0 { 0 } else { white_bits / 2 + zone * (1 << zone_shift) }
+
     (from, to) = leading_bits(zone, shift, origin)
     bases[zone] = i32(from - bucket_count)
     bucket_count += to - from
@@ -143,6 +148,7 @@ fn leading_bits(zone: Size, shift: Shift, origin: Size) -> (Int, Int) {
   proved require zone < zone_count, origin < white_bits
 
   claim 0 <= result.0 <= result.1 <= (white_bits >> min_shift) + 1
+  claim zone == 0 or result.1 - result.0 <= 1 << zone_shift
 
   start = if zone == 0 { 0 } else { (darkest_top_byte + zone) << zone_shift }
   end = min((darkest_top_byte + zone + 1) << zone_shift, white_bits + (1 << shift))
