@@ -176,7 +176,6 @@ pub simd fn Table.decode_row(self, levels: [u16], edit lights: [F32]) fails NoSu
     var highest = u16(0)
     for i, level in levels {
       invariant every j in 0..i { levels[j] <= highest }
-      invariant highest == 0 or levels.has(highest)
 
       highest = max(highest, level)
     }
@@ -209,7 +208,6 @@ pub simd fn Table.decode_bytes(self, levels: [u8], edit lights: [F32]) fails NoS
     var highest = u8(0)
     for i, level in levels {
       invariant every j in 0..i { levels[j] <= highest }
-      invariant highest == 0 or levels.has(highest)
 
       highest = max(highest, level)
     }

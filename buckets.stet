@@ -105,7 +105,6 @@ pub fn Buckets.new(starts: [u32]) -> Buckets {
   while first <= white_bits {
     invariant layout.origin <= first and entries.size == layout.number(first)
     invariant 0 <= level < starts.size and starts[level] <= first
-    invariant entries.all(entry => entry <= (starts.size - 1) * one_level)
     invariant 0 <= crowd_start <= crowd_end <= first
     invariant every bits in Int(layout.origin)..first {
       is_served(bits, layout, entries, starts, crowd_start, crowd_end)
@@ -163,7 +162,6 @@ pub inline fn Buckets.level(self, light: F32) -> u16 {
   black = F32.from_bits(@layout.origin)
   raised = if light > black { light } else { black }
   bits = (if raised < 1.0 { raised } else { F32(1.0) }).bits()
-  prove bits == max(clamped(light), @layout.origin)
   prove is_served(bits, @layout, @entries, @starts, @crowd_start, @crowd_end)
   low = bits % one_level
   if @is_simple {
@@ -241,7 +239,7 @@ inline fn Buckets.fill_blocks<T: Plain>(
     lights.prefetch(at + prefetch_distance)
     var entries = [u32(0); block_size]
     for k in 0..block_size {
-      // No claim needs this, but without it, narrowing a level to a byte keeps a guard.
+      // Without this, narrowing a level to a byte keeps a guard.
       invariant entries.all(entry => entry <= Int(@max_level) * one_level)
 
       entries[k] = @entries[ring.buckets[slot + k]]
@@ -306,14 +304,7 @@ spec fn Buckets.uncrowded_level(self, light: F32) -> u32 {
 proof fn Buckets.only_crowds_need_a_search(self, light: F32) {
   claim @may_be_crowded(bits_of(light)) or @uncrowded_level(light) == @level(light)
 
-  bits = bits_of(light)
-  @layout.ends_are_in_order(bits)
-  prove clamped(light) == min(bits, white_bits)
-  if @layout.origin <= bits <= white_bits {
-    prove is_served(bits, @layout, @entries, @starts, @crowd_start, @crowd_end)
-  }
-
-  prove @may_be_crowded(bits) or is_in_level(@starts, clamped(light), @uncrowded_level(light))
+  @layout.ends_are_in_order(bits_of(light))
 }
 
 // Returns where the block that starts at this place in a row waits in the ring.

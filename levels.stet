@@ -113,6 +113,8 @@ inline fn nearest_in_level(ruler: Ruler, starts: [StoredBits], level: Size) -> S
 
   first = starts[level]
   last = if starts.get(level + 1) is some(next) { next - 1 } else { white_bits }
+
+  // Those are just the floats that the curve rounds to this level.
   prove every bits: Bits {
     rounds_to(curve, max_level, bits, level) == (first <= bits <= last)
   }

@@ -57,6 +57,7 @@ pub inline fn Palette.fill<T: Plain>(
   // The last block overlaps the one before it.
   var done: Size = 0
   while done < levels.size {
+    // Writing part of the row twice does no harm, since it gets the same lights again.
     invariant done <= levels.size
       and every i in 0..done { identical(row[i], @lights[widen(levels[i])]) }
     decreases levels.size - done

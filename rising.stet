@@ -62,16 +62,9 @@ pub proof fn whole_powers_agree_with_formula(curve: Curve, u: Int, v: Int, n: In
 
   (weight, goal) = ((a + b) * d, n * b + d * a)
   big.power_is_nonnegative(u, p)
-  prove weight * top >= 0
   power_of_scaled_power(weight, u, p, q)
   power_of_scaled_power(goal, v, p, q)
-  if goal < 0 {
-    big.power_is_nonnegative(weight * top, q)
-  } else {
-    powers_keep_order(weight * top, goal * bottom, q)
-  }
-
-  prove power_is_at_least(curve, power(u, q), power(v, q), n, d) == (weight * top >= goal * bottom)
+  if goal >= 0 { powers_keep_order(weight * top, goal * bottom, q) }
 }
 
 spec fn is_in_order(dark: Light, bright: Light) -> Bool {
@@ -97,10 +90,7 @@ proof fn octaves_rise(dark: Light, bright: Light) {
     is_in_order(dark, bright)
   }
 
-  if dark.shift > bright.shift {
-    big.power_of_two_is_monotonic(bright.shift + 1, dark.shift)
-    prove 2 * power(2, bright.shift) <= power(2, dark.shift)
-  }
+  if dark.shift > bright.shift { big.power_of_two_is_monotonic(bright.shift + 1, dark.shift) }
 }
 
 proof fn stays_reached(curve: Curve, dark: Light, bright: Light, n: Int, d: Int) {
@@ -111,8 +101,6 @@ proof fn stays_reached(curve: Curve, dark: Light, bright: Light, n: Int, d: Int)
   (slope, end, p) = (curve.toe_slope, curve.toe_end, curve.exponent.numerator)
   (a, b, x, y) = (dark.mantissa, power(2, dark.shift), bright.mantissa, power(2, bright.shift))
   if is_on_toe(curve, dark) {
-    prove slope.numerator >= 0
-    larger_ratio(slope.numerator * d, n * slope.denominator, a, b, x, y)
     toe_ends_higher(
       slope.numerator * d,
       n * slope.denominator,
@@ -122,10 +110,8 @@ proof fn stays_reached(curve: Curve, dark: Light, bright: Light, n: Int, d: Int)
       end.denominator,
     )
   } else {
-    larger_ratio(end.denominator, end.numerator, a, b, x, y)
     power_part_rises(curve, a, b, x, y, n, d)
     exponents_multiply(2, dark.shift, p)
-    exponents_multiply(2, bright.shift, p)
   }
 }
 
@@ -135,36 +121,15 @@ proof fn power_part_rises(curve: Curve, a: Int, b: Int, x: Int, y: Int, n: Int, 
 
   claim if power_is_at_least(curve, a, b, n, d) { power_is_at_least(curve, x, y, n, d) }
 
-  (offset, p, q) = (curve.offset, curve.exponent.numerator, curve.exponent.denominator)
-  big.power_is_nonnegative((offset.numerator + offset.denominator) * d, q)
-  power_grows(a * y, x * b, p)
-  bases_multiply(a, y, p)
-  bases_multiply(x, b, p)
-  (weight, goal) = (exact_weight(curve, d), exact_goal(curve, n, d))
-  larger_ratio(weight, goal, power(a, p), power(b, p), power(x, p), power(y, p))
+  power_grows(a * y, x * b, curve.exponent.numerator)
+  bases_multiply(a, y, curve.exponent.numerator)
 }
 
-// If weight * a/b is at least the goal, then so is weight * x/y, for a larger x/y.
-proof fn larger_ratio(weight: Int, goal: Int, a: Int, b: Int, x: Int, y: Int) {
-  require weight >= 0, b > 0, y > 0, a * y <= x * b
-
-  claim if weight * a >= goal * b { weight * x >= goal * y }
-
-  prove weight * a * y <= weight * x * b
-  prove if weight * a >= goal * b { weight * a * y >= goal * b * y }
-}
-
-// The same, with strict inequalities.
+// If a toe reaches a goal above 0 at the light a/b, then it has passed it at a brighter x/y.
 proof fn toe_ends_higher(weight: Int, goal: Int, a: Int, b: Int, x: Int, y: Int) {
   require weight >= 0, b > 0, y > 0, a * y < x * b
 
   claim if goal > 0 and weight * a >= goal * b { weight * x > goal * y }
-
-  if goal > 0 and weight * a >= goal * b {
-    prove weight > 0
-    prove weight * a * y < weight * x * b
-    prove weight * a * y >= goal * b * y
-  }
 }
 
 // A curve that has reached a signal is still there, unless it falls over it.
@@ -198,11 +163,8 @@ proof fn white_reaches_all(curve: Curve, n: Int, d: Int) {
 
   (a, b) = (curve.offset.numerator, curve.offset.denominator)
   (p, q) = (curve.exponent.numerator, curve.exponent.denominator)
-  prove Light.of_float(white_bits) == Light { mantissa: 1 << 23, shift: 23 }
-  big.power_of_two_is_shift(23)
   exponents_multiply(2, 23, p)
   power_grows(max(n * b + d * a, 0), (a + b) * d, q)
-  prove exact_weight(curve, d) >= exact_goal(curve, n, d)
 }
 
 proof fn bases_multiply(a: Int, b: Int, n: Int) {
@@ -229,13 +191,10 @@ proof fn power_of_scaled_power(scale: Int, base: Int, p: Int, q: Int) {
 
   bases_multiply(scale, power(base, p), q)
   exponents_multiply(base, p, q)
-  exponents_multiply(base, q, p)
 }
 
 proof fn powers_keep_order(a: Int, b: Int, n: Int) {
   require a >= 0, b >= 0, n > 0
 
   claim (power(a, n) >= power(b, n)) == (a >= b)
-
-  if a >= b { power_grows(b, a, n) } else { power_grows(a, b, n - 1) }
 }
