@@ -9,10 +9,12 @@
 1. Every float gets the level that the exact curve would round it to.
 2. Decoding a level and encoding it again gives the same level, so colors never creep.
 3. Brighter light never gets a lower level.
-4. A curve that doubles back is refused.
+4. A curve that doubles back is refused, and no curve is refused for a fault that it doesn't have.
 5. A row converts to just what its pixels would one at a time, without evaluating any power.
 
 ## Other rules
 - If a level's exact light is halfway between two floats, it decodes to the darker one.
 - If the curve passes a level's signal twice, at an accepted fall, the level decodes to the darker light.
 - A curve with an offset and no toe starts below 0. All that light is level 0, which decodes to where the curve crosses 0.
+- A signal above 1 gets the highest level. Only a toe that ends in an accepted fall can get there.
+- An offset below -1 is refused as `:doubles_back(:power)` even if the toe ends at 1, where the power part is a single point.

@@ -75,16 +75,29 @@ The size of the exponent's terms hardly matters, so a gamma from a PNG or ICC fi
 A table of over 4,096 levels usually saves memory by not listing its boundaries, and `darkest` then takes about 20 ns to find one.
 
 ## What's proved, and what's tested
-Proved, for every table that gets built:
-- Each boundary that the table is built from is a float by which the curve has come within half a level of the level above, and at the float before, it hadn't. The claim states the curve in whole powers, and takes it to end at 1. That rewriting, and reading a float's bits as a number, are only tested.
-- The boundaries rise strictly, and each level decodes to a float between its own boundaries.
-- Neither the toe nor the power part slopes down. Refusing a fall at the joint is only tested.
-- A row decodes as its pixels would singly, with AVX-512 or without. That fails exactly when a level is too high, and then nothing is written.
-- Converting a row never allocates.
+The claims are in brightness.stet and proved.stet, and meaning.stet defines the exact curve for them.
 
-The lookup that encodes is only tested, and so the round trip, "brighter is never lower", `darkest` and encoding a row rest on these tests too:
-- slow/every_float.stet encodes all 2^32 floats with six tables, in rows and singly, and checks each against the boundaries. It's built and run by hand.
+Proved, for every table and every float:
+- `encode` gives the level that the exact curve rounds to, with ties, NaN and light that's out of range as described above.
+- Decoding a level and encoding it again gives that level. Brighter light never gets a lower level, and a higher level always decodes to brighter light.
+- `decode` gives the level's float that's nearest to its exact light, or the darker of two that tie. `darkest` gives the level's first float.
+- A row converts as its pixels would singly, in both directions, with AVX-512 or without, and never allocates.
+- `decode`, `darkest` and decoding a row fail exactly when a level is too high. A row then fails with its highest level, and nothing is written.
+- All those calls end, and none of them panics if its requirements are met.
+
+Proved, for every curve:
+- It gets no table if its toe or its power part slopes down, or if it falls at the joint by more than 1/65535 or across a boundary.
+- It's only refused for a fault that it has. If that's `:skips_level`, then no float rounds to the level that's named.
+
+Where the proofs stop:
+- The code and the claims read a float's bits as a number with the same function, `Light.of_float`. That it gives the float's true value is only tested, on each bit of every octave and on generated floats. The round trip and the order of levels don't rest on it.
+- The claims state the curve in whole powers. That's proved to agree with the formula wherever the fractional power is itself a fraction, and never to fall in between. The prover has no irrational numbers to say more with.
+- Building a table is proved to end, but that it doesn't panic is only tested, and nothing limits its time or memory. Its indexes and arithmetic are checked at run time where they aren't proved safe.
+- The standard curves' constants, and that a Fraction is in its lowest terms, are only tested.
+- That two rows are the same size, and that `encode_bytes` has a table of bytes, are checked at run time. A call that breaks either one panics.
+- No claim or test says that a row evaluates no power. Only the benchmarks would show one.
+
+These tests don't use the claims' definitions, so they'd notice a slip in those:
 - test/reference.stet compares every boundary and decoded light of the five standard curves and of PNG's and ICC's gamma 2.2, at 1 to 16 bits, with a reference worked out in 70-digit decimals. It also encodes each of those floats, and the one before each boundary.
-- Generated curves are compared with their formula, and generated boundaries and rows with a plain version.
-
-Indexes and arithmetic that aren't proved safe are checked at run time.
+- Generated curves have their boundaries, decoded lights and refusals compared with their formula, and generated boundaries and rows are compared with a plain version.
+- slow/every_float.stet encodes all 2^32 floats with six tables, in rows and singly, and checks each against the boundaries. It's built and run by hand.
