@@ -163,6 +163,30 @@ test "so does a gamma with long terms" (p: LongTerm, q: LongTerm, max_level: Few
   expect_consistent(table)
 }
 
+// The boundaries in the next two tests were worked out from logarithms, in 100-digit decimals.
+test "a gamma near 2.2 can put a boundary within a hair of a float, on either side" {
+  expect Table(Curve { exponent: Fraction(617_532_319, 1_358_571_092) }, 255).darkest(128).bits()
+    == 0x3e5e_dc67
+  expect Table(Curve { exponent: Fraction(1_706_414_461, 3_754_111_737) }, 255).darkest(132).bits()
+    == 0x3e6e_886b
+}
+
+test "a curve that's nearly a logarithm has near ties all along it" {
+  table = Table(Curve { exponent: Fraction(1, 100_000_000), offset: Fraction(100_000_000) }, 255)
+  expect table.darkest(1).bits() == 0x3ebc_b956 and table.darkest(128).bits() == 0x3f1b_4598
+  expect table.darkest(255).bits() == 0x3f7f_7fa0
+}
+
+test "a fall of just one 16-bit level at white is a tie, however long the exponent's terms" {
+  curve = Curve {
+    exponent: Fraction(1_952_257_861, 4_294_967_295),
+    toe_slope: Fraction(65_536, 65_535),
+    toe_end: Fraction(1),
+  }
+
+  expect Table(curve, 255).encode(0.5) == 128
+}
+
 test "brighter light never gets a lower level" (a: F32, b: F32, max_level: FewLevels) {
   table = Table(Curve.srgb(), max_level)
   if a <= b { expect table.encode(a) <= table.encode(b) }
