@@ -187,6 +187,59 @@ test "a fall of just one 16-bit level at white is a tie, however long the expone
   expect Table(curve, 255).encode(0.5) == 128
 }
 
+// Returns the last number of low..high at which something still holds. Halving the range on a
+// curve's behavior leads straight to a tie or a near one, which a random curve would never have.
+fn last_where<E>(low: Int, high: Int, holds: fn(Int) -> Bool fails E) -> Int fails E {
+  var last = low, next = high
+  while next - last > 1 {
+    middle = last + (next - last) / 2
+    if holds(middle) { last = middle } else { next = middle }
+  }
+
+  last
+}
+
+// Returns an exponent from about 1/4 to 1, whose terms are as long as they're allowed to be.
+fn long_exponent(steepness: Hundredths, less: u16) -> Fraction {
+  denominator = (1 << 32) - 1 - Int(less)
+  Fraction(denominator * (100 + 3 * steepness) / 400 - 1, denominator)
+}
+
+test "the least change of offset that moves a boundary moves it by one float" (
+  steepness: Hundredths,
+  less: u16,
+  max_level: Term,
+) {
+  (exponent, unit) = (long_exponent(steepness, less), 1 << 62)
+  first = Table(Curve { exponent }, max_level).darkest(1)
+  last = last_where(0, unit, n => {
+    Table(Curve { exponent, offset: Fraction(n, unit) }, max_level).darkest(1) == first
+  })
+
+  moved = Curve { exponent, offset: Fraction(last + 1, unit) }
+  expect Table(moved, max_level).darkest(1) == first.nextafter(1.0)
+  expect (signal(moved, first) - 0.5 / F64(max_level)).abs() < 1e-14
+}
+
+test "the steepest toe that's accepted falls by just one 16-bit level" (
+  steepness: Hundredths,
+  less: u16,
+  twelfths: Term,
+) {
+  power = Curve { exponent: long_exponent(steepness, less) }
+  (end, unit) = (each(Fraction(twelfths, 12), Fraction(1)), 65_535 << 43)
+  last = last_where(0, 8 * unit, n => {
+    curve = Curve { ..power, toe_slope: Fraction(n, unit), toe_end: end }
+    _ = Table(curve, 1) catch :doubles_back(:joint) { return false }
+    true
+  })
+
+  // With two levels, the only boundary is at 1/2.
+  (top, start) = (F64(last) / F64(unit) * end.approximate(), signal(power, end.approximate()))
+  limit = if start < 0.5 { min(start + 1.0 / 65_535.0, 0.5) } else { start + 1.0 / 65_535.0 }
+  expect (top - limit).abs() < 1e-14
+}
+
 test "brighter light never gets a lower level" (a: F32, b: F32, max_level: FewLevels) {
   table = Table(Curve.srgb(), max_level)
   if a <= b { expect table.encode(a) <= table.encode(b) }
