@@ -53,11 +53,11 @@ smpte_240m = Curve {
 |-|-|
 | `:doubles_back(part)` | The `:toe` or the `:power` part slopes down, or the curve falls at the `:joint` between them. sRGB's own rounded constants fall by 0.00000003 there, so a fall of up to 1/65535 is accepted if it crosses no boundary between levels. |
 | `:skips_level(level)` | No float rounds to that level, so it couldn't survive a round trip. BT.709 has a jump that does this from 13 bits up. |
-| `:exponent_out_of_range` | The exponent isn't positive, or has a term of 2^32 or more, whose powers would take gigabytes. |
+| `:exponent_out_of_range` | The exponent isn't positive, or has a term of 2^32 or more. |
 | `:toe_end_out_of_range` | The toe ends below 0 or above 1. |
 
 ## How it works, and how fast
-To place a boundary, the package raises both sides of the curve's inequality to whole powers, and compares them as long integers (ruler.stet). It works out their leading bits first, and the rest only if those can't tell (exact.stet). To encode, it looks up a float's leading bits, and one addition corrects for a boundary among the floats that share them (buckets.stet). Where several boundaries crowd together, as on a very steep curve, it searches for the level instead.
+To place a boundary, the package raises both sides of the curve's inequality to whole powers, and compares them as long integers (ruler.stet). It works out their leading bits first, and more of them only if those can't tell (exact.stet). To encode, it looks up a float's leading bits, and one addition corrects for a boundary among the floats that share them (buckets.stet). Where several boundaries crowd together, as on a very steep curve, it searches for the level instead.
 
 These times are from bench/main.stet, on one core of a shared Xeon, for a 4K RGB frame of noise. Encoding it to 8 bits with `pow` takes 85 ms.
 
@@ -70,7 +70,7 @@ bench/paint.stet is a paint program's work on nine such pictures, with whole row
 
 An 8-bit table decodes bytes with AVX-512 where the processor has it (planes.stet). In a program that adds this package, Stet only allows that in a `stet release`. Without it, an 8-bit picture's work takes about a fifth longer.
 
-The size of the exponent's terms hardly matters, so a gamma from a PNG or ICC file can be used as it is: 65536/144179 takes 0.3 ms at 8 bits. But where the two sides tie, as when a toe meets the power part exactly, the powers are worked out in full, and those grow with the terms. So still limit the terms of a curve that comes from someone else's file.
+The size of the exponent's terms hardly matters, so a gamma from a PNG or ICC file can be used as it is: 65536/144179 takes 0.3 ms at 8 bits. The slowest curves that have been tried, with 32-bit terms and near ties all along them, take about 0.2 s at 16 bits.
 
 A table of over 4,096 levels usually saves memory by not listing its boundaries, and `darkest` then takes about 20 ns to find one.
 
@@ -100,4 +100,5 @@ Where the proofs stop:
 These tests don't use the claims' definitions, so they'd notice a slip in those:
 - test/reference.stet compares every boundary and decoded light of the five standard curves and of PNG's and ICC's gamma 2.2, at 1 to 16 bits, with a reference worked out in 70-digit decimals. It also encodes each of those floats, and the one before each boundary.
 - Generated curves have their boundaries, decoded lights and refusals compared with their formula, and generated boundaries and rows are compared with a plain version.
+- Curves with the longest terms are walked up to a near tie, at a boundary and at the joint, and have to build within a test's time.
 - slow/every_float.stet encodes all 2^32 floats with six tables, in rows and singly, and checks each against the boundaries. It's built and run by hand.

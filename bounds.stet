@@ -97,6 +97,17 @@ pub proof fn power_grows(low: Int, high: Int, exponent: Int) {
   if exponent > 0 { power_grows(low, high, exponent - 1) }
 }
 
+pub proof fn exponents_multiply(base: Int, m: Int, n: Int) {
+  require m >= 0, n >= 0
+
+  claim power(power(base, m), n) == power(base, m * n)
+
+  if n > 0 {
+    exponents_multiply(base, m, n - 1)
+    big.exponents_add(base, m, m * (n - 1))
+  }
+}
+
 pub proof fn product_is_between(a: Bounds, b: Bounds, x: Int, y: Int) {
   require a.has(x), b.has(y)
 

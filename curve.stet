@@ -16,7 +16,7 @@ pub data Curve {
 }
 
 // Returns true if the exponent is positive, and its terms are below 2^32. They're used as powers,
-// and beyond that each of the long integers would take gigabytes.
+// and a Power's exponent has 32 bits.
 pub fn Curve.has_usable_exponent(self) -> Bool {
   0 < @exponent.numerator < 1 << 32 and @exponent.denominator < 1 << 32
 }

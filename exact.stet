@@ -1,11 +1,11 @@
 // Compares a fractional power of some light with a fraction, and rounds nothing.
 //
 // For numbers that aren't negative, x^(p/q) >= a/b just when x^p * b^q >= a^q, and long integers
-// can settle that. Their leading bits nearly always do, so the rest are only worked out for a near
-// tie.
+// can settle that. Their leading bits nearly always do, and a near tie just takes more of those.
 import big { Integer, power }
-import ./bounds { Bounds, power_grows, product_is_between }
+import ./bounds { Bounds, exponents_multiply, power_grows, product_is_between }
 import ./fraction { Fraction }
+import ./long_bounds { LongBounds }
 
 // The bits of the F32 1.0.
 pub const white_bits = 0x3f80_0000
@@ -73,12 +73,10 @@ pub fn Monomial.reaches(self, goal: Power, x: Light) -> Bool {
     if left.is_at_least(right) is some(answer) { return answer }
   }
 
-  @reaches_in_full(goal, x)
-}
-
-fn Monomial.reaches_in_full(self, goal: Power, x: Light) -> Bool {
-  left = @weight.in_full().mul(Integer.from_int(x.mantissa).pow(@degree))
-  left.compare(goal.in_full().shl(Int(x.shift) * @degree)) >= 0
+  top = Power(Integer.from_int(x.mantissa), @degree)
+  bottom = Power(Integer.from_int(1).shl(x.shift), @degree)
+  proof exponents_multiply(2, x.shift, @degree)
+  settle_near_tie(@weight, top, goal, bottom)
 }
 
 pub fn Monomial.reaches_at_fraction(self, goal: Power, x: Fraction) -> Bool {
@@ -92,7 +90,28 @@ pub fn Monomial.reaches_at_fraction(self, goal: Power, x: Fraction) -> Bool {
     if left.is_at_least(right) is some(answer) { return answer }
   }
 
-  @weight.in_full().mul(top.in_full()).compare(goal.in_full().mul(bottom.in_full())) >= 0
+  settle_near_tie(@weight, top, goal, bottom)
+}
+
+// Returns true if weight * top >= goal * bottom. With long terms those would take gigabytes in
+// full, so it keeps twice as many of their leading bits until they can tell.
+//
+// That never settles an exact tie until it has all the bits. But x^(p/q) is only a fraction if x is
+// a fraction to the power q, and the answer is then one to the power p. So at any light but 0 and
+// 1, a tie has short terms. At 0 the first bits settle it, and at 1 the two sides are written
+// alike.
+fn settle_near_tie(weight: Power, top: Power, goal: Power, bottom: Power) -> Bool {
+  claim result == (weight.value() * top.value() >= goal.value() * bottom.value())
+
+  if weight == goal and top == bottom { return true }
+  for doublings in 0..32 {
+    kept_bits = 128 << doublings
+    left = weight.long_times(top, kept_bits) else break
+    right = goal.long_times(bottom, kept_bits) else break
+    if left.is_at_least(right) is some(answer) { return answer }
+  }
+
+  weight.in_full().mul(top.in_full()).compare(goal.in_full().mul(bottom.in_full())) >= 0
 }
 
 fn Power.times(self, other: Power) -> Bounds? {
@@ -100,4 +119,13 @@ fn Power.times(self, other: Power) -> Bounds? {
 
   (mine, theirs) = (try @bounds, try other.bounds)
   mine.mul(theirs)
+}
+
+fn Power.long_times(self, other: Power, kept_bits: Size) -> LongBounds? {
+  claim if result is some(product) { product.has(@value() * other.value()) }
+
+  if @base.negative or other.base.negative { return none }
+  mine = LongBounds.of_power(@base.magnitude, @exponent, kept_bits)
+  theirs = LongBounds.of_power(other.base.magnitude, other.exponent, kept_bits)
+  mine.mul(theirs, kept_bits)
 }

@@ -43,6 +43,21 @@ test "powers that only differ far below their leading bits are told apart" {
   expect monomial.reaches_at_fraction(goal, Fraction(3, 4)) == (nudge <= 0)
 }
 
+test "so are powers of any length, however far down they differ" {
+  // At 3/4, this is (3 * 2^zeros)^n.
+  (n, zeros, nudge) = (u32.max_value(), each(70, 200, 1000), each(-1, 1))
+  monomial = Monomial { weight: Power(Integer.from_int(4).shl(zeros), n), degree: n }
+  goal = Power(Integer.from_int(3).shl(zeros).add_int(nudge), n)
+  expect monomial.reaches(goal, Light.of_float(F32(0.75).bits())) == (nudge < 0)
+  expect monomial.reaches_at_fraction(goal, Fraction(3, 4)) == (nudge < 0)
+}
+
+// The plain version works out every bit.
+fn Monomial.reaches_in_full(self, goal: Power, x: Light) -> Bool {
+  left = @weight.in_full().mul(Integer.from_int(x.mantissa).pow(@degree))
+  left.compare(goal.in_full().shl(Int(x.shift) * @degree)) >= 0
+}
+
 test "leading bits give the answer that whole powers do" (
   weight: i128,
   base: i128,

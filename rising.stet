@@ -1,7 +1,7 @@
 // Lemmas that a curve keeps rising. They're why a search that only tries a few floats has found the
 // boundary for all of them.
 import big { power }
-import ./bounds { power_grows }
+import ./bounds { exponents_multiply, power_grows }
 import ./curve { Curve }
 import ./exact { Bits, Light, white_bits }
 import ./meaning {
@@ -171,17 +171,6 @@ proof fn bases_multiply(a: Int, b: Int, n: Int) {
   claim power(a * b, n) == power(a, n) * power(b, n)
 
   if n > 0 { bases_multiply(a, b, n - 1) }
-}
-
-proof fn exponents_multiply(base: Int, m: Int, n: Int) {
-  require m >= 0, n >= 0
-
-  claim power(power(base, m), n) == power(base, m * n)
-
-  if n > 0 {
-    exponents_multiply(base, m, n - 1)
-    big.exponents_add(base, m, m * (n - 1))
-  }
 }
 
 proof fn power_of_scaled_power(scale: Int, base: Int, p: Int, q: Int) {
