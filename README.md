@@ -90,7 +90,7 @@ Proved, for every curve:
 - It's only refused for a fault that it has. If that's `:skips_level`, then no float rounds to the level that's named.
 
 Where the proofs stop:
-- The code and the claims read a float's bits as a number with the same function, `Light.of_float`. That it gives the float's true value is only tested, on each bit of every octave and on generated floats. The round trip and the order of levels don't rest on it.
+- The code and the claims read a float's bits as a number with the same function, `Light.of_float`. That it gives the float's true value isn't proved, but test/float_values.stet tries it on every float from 0 to 1. The round trip and the order of levels don't rest on it.
 - The claims state the curve in whole powers. For the exponent p/q, that's proved to agree with the formula at every light that's a fraction to the power q, and never to fall in between. No claim mentions an irrational number.
 - Building a table is proved to end, but that it doesn't panic is only tested, and nothing limits its time or memory. Its indexes and arithmetic are checked at run time where they aren't proved safe.
 - The standard curves' constants, and that a Fraction is in its lowest terms, are only tested.

@@ -20,7 +20,8 @@ pub data Light { mantissa: Size, shift: u8 }
 // The number times 2^255, which is whole.
 spec fn Light.scaled(self) -> Int { @mantissa * power(2, 255 - @shift) }
 
-// Returns the value of a float. That's only tested, and the claims about a curve rest on it.
+// Returns the value of a float. The claims about a curve rest on that, and don't prove it, so
+// test/float_values.stet tries every one.
 pub fn Light.of_float(bits: Bits) -> Light {
   exponent = bits / (1 << 23)
   fraction = bits % (1 << 23)
