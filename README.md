@@ -49,9 +49,11 @@ smpte_240m = Curve {
 }
 ```
 
+`Fraction` panics unless its denominator is positive, and `Table` unless `max_level` is from 1 to 65,535. So check numbers that come from a file, where a gamma could be 0.
+
 | Refusal | Why |
 |-|-|
-| `:doubles_back(part)` | The `:toe` or the `:power` part slopes down, or the curve falls at the `:joint` between them. sRGB's own rounded constants fall by 0.00000003 there, so a fall of up to 1/65535 is accepted if it crosses no boundary between levels. |
+| `:doubles_back(part)` | The `:toe` or the `:power` part slopes down, or the curve falls at the `:joint` between them. sRGB's own rounded constants fall by 0.00000003 there, so a fall of up to 1/65535 is accepted if it crosses no boundary between levels. sRGB's crosses none at any bit depth, but does for 62 other values of `max_level`, from 7,157 up. |
 | `:skips_level(level)` | No float rounds to that level, so it couldn't survive a round trip. BT.709 has a jump that does this from 13 bits up. |
 | `:exponent_out_of_range` | The exponent isn't positive, or has a term of 2^32 or more. |
 | `:toe_end_out_of_range` | The toe ends below 0 or above 1. |
@@ -87,12 +89,12 @@ Proved, for every table and every float:
 
 Proved, for every curve:
 - It gets no table if its toe or its power part slopes down, or if it falls at the joint by more than 1/65535 or across a boundary.
-- It's only refused for a fault that it has. If that's `:skips_level`, then no float rounds to the level that's named.
+- It's only refused for a fault that it has. If that's `:skips_level`, then no float rounds to the level that's named. An offset below -1 always counts as a fault, even if the toe ends at 1 and leaves the power part no room to fall.
 
 Where the proofs stop:
 - The code and the claims read a float's bits as a number with the same function, `Light.of_float`. That it gives the float's true value isn't proved, but test/float_values.stet tries it on every float from 0 to 1. The round trip and the order of levels don't rest on it.
 - The claims state the curve in whole powers. For the exponent p/q, that's proved to agree with the formula at every light that's a fraction to the power q, and never to fall in between. No claim mentions an irrational number.
-- Building a table is proved to end, but that it doesn't panic is only tested, and nothing limits its time or memory. Its indexes and arithmetic are checked at run time where they aren't proved safe.
+- Building a table is proved to end, but that it doesn't panic is only tested, and so are its time and memory. Its indexes and arithmetic are checked at run time where they aren't proved safe.
 - The standard curves' constants, and that a Fraction is in its lowest terms, are only tested.
 - That two rows are the same size, and that `encode_bytes` has a table of bytes, are checked at run time. A call that breaks either one panics.
 - No claim or test says that a row evaluates no power. Only the benchmarks would show one.

@@ -39,6 +39,19 @@ test "a fall between boundaries may be one 16-bit level, and no more" {
   expect Levels(bent_line(Fraction(65_536, 65_534)), 4) fails :doubles_back(:joint)
 }
 
+test "sRGB's own fall crosses a boundary for 62 numbers of levels, and at no bit depth" {
+  var crossed = List<Int>()
+  for max_level in 1..=65_535 {
+    // Only the boundary that's nearest to the top of the toe can be within the fall.
+    below = max_level * 40_449_936 / 1_000_000_000
+    if Ruler(Curve.srgb(), 2 * max_level).falls_back_over(2 * below + 1) { crossed.push(max_level) }
+  }
+
+  expect crossed.size == 62 and crossed[0] == 7157
+  expect crossed.all(max_level => max_level != 32_768 and (max_level & (max_level + 1)) != 0)
+  expect Levels(Curve.srgb(), 7157) fails :doubles_back(:joint)
+}
+
 test "a curve that skips a level is refused" {
   expect Levels(Curve.bt709(), 8191) fails :skips_level(664)
   expect Levels(bent_line(Fraction(0)), 4) fails :skips_level(1)
