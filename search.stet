@@ -17,6 +17,7 @@ pub fn first_passing(low: Bits, high: Bits, guess: Int, passes: pure fn(Bits) ->
   // range.
   var from: Bits = low, to: Bits = high, next = guess, step = 1
   while from < to {
+    // The range never leaves the one that was given, and shrinks with each try.
     invariant low <= from <= to <= high
     decreases to - from
 
