@@ -1,21 +1,26 @@
 # Notes
 
 ## Open questions
-- **Is sRGB "a curve that doubles back"?** Strictly it is. Its published constants are rounded, so it steps down by 0.00000003 where the toe ends, and BT.2020's 12-bit constants step down by 0.000003. Refusing sRGB would make the package useless to a paint program. So a step down at that joint is accepted if it's at most 1/65535, which is one level of the finest table, *and* it crosses no boundary between the levels that were asked for. Any other fall is refused. That includes sRGB's own for 62 values of `max_level`, where some brighter float could get a lower level. The first is 7,157, and none is a whole number of bits, or 32,768.
-- **What if a curve jumps over a level?** BT.709 does at 16 bits. No float encodes to that level, so it couldn't survive a round trip, and the table is refused.
-- **Does an offset below -1 matter if the toe ends at 1?** The power part is then the single point (1, 1), so the curve doesn't really double back. It's refused as `:doubles_back(:power)` anyway, and an offset of 0 describes the same curve. Accepting it would take a special case in the code and in meaning.stet.
-- **Which floats?** F32, which is what paint programs keep their pixels in.
+There are none.
 
 ## Rules that must always hold
 1. Every float gets the level that the exact curve would round it to.
 2. Decoding a level and encoding it again gives the same level, so colors never creep.
 3. Brighter light never gets a lower level.
-4. A curve that doubles back is refused, and no curve is refused for a fault that it doesn't have, apart from the offset in the question above.
-5. A row converts to just what its pixels would one at a time, without evaluating any power.
-6. Any curve gets its table or its refusal promptly, however long its terms.
+4. A curve that doubles back is refused, and no curve is refused for a fault that it doesn't have. The small fall and the offset below are the two exceptions.
+5. A row converts to just what its pixels would one at a time, so a pixel's answer never depends on its neighbors or its place. No row evaluates a power or allocates.
+6. Any curve gets its table or its refusal promptly, however long its terms. So does premultiplied use of a table, and only callers who ask for that pay to prepare it.
+7. Decoding a pixel with alpha and encoding it again gives the same pixel, except that a premultiplied one with alpha 0 becomes zeros.
+8. A premultiplied color that's stored with an alpha above 0 gets the level of its exact quotient by the float alpha. So under the same alpha, a brighter color never gets a lower level.
 
 ## Other rules
+- Light and alpha are 32-bit floats.
+- A fall at the joint is accepted if it's at most 1/65535 and crosses no boundary between the levels that were asked for. Any other fall is refused.
+- That refuses sRGB itself for 62 values of `max_level`. The first is 7,157, and none is a whole number of bits, or 32,768.
+- A curve that jumps over a level is refused, as BT.709 is from 13 bits up.
+- An offset below -1 is refused as `:doubles_back(:power)`, even if the toe ends at 1 and leaves the power part no room to fall.
 - If a level's exact light is halfway between two floats, it decodes to the darker one.
 - If the curve passes a level's signal twice, at an accepted fall, the level decodes to the darker light.
 - A curve with an offset and no toe starts below 0. All that light is level 0, which decodes to where the curve crosses 0.
 - A signal above 1 gets the highest level. Only a toe that ends in an accepted fall can get there.
+- A row with a partial pixel panics even if it also has a level that's too high, as rows of different sizes do.
