@@ -9,6 +9,9 @@
 
 pub module
 
+part straight
+
+import ./alphas
 import ./buckets { Buckets }
 import ./curve as curves
 import ./exact { white_bits }
@@ -16,6 +19,7 @@ import ./fraction
 import ./levels as placing
 import ./meaning { clamped, falls_at_joint, is_nearest, rounds_to }
 import ./palette { Palette, prefetch_start }
+import ./pixel as pixels
 import ./search { first_passing }
 
 // A straight toe and then a power, such as `Curve.srgb()`. Its numbers are exact Fractions.
@@ -28,6 +32,9 @@ pub type MaxLevel = placing.MaxLevel
 // Why a curve can't have a table, and which Part of it doubles back.
 pub type Refusal = placing.Refusal
 pub type Part = placing.Part
+
+// What a row with alpha is made of, which is `:rgba` or `:gray_alpha`.
+pub type Pixel = pixels.Pixel
 
 // A level that's above a table's highest, as a damaged 10-bit file could have.
 pub data NoSuchLevel { level: u16, max_level: MaxLevel }
