@@ -1,0 +1,44 @@
+// Finds the ratios that one float can have to another, apart from a power of two.
+
+// A float's mantissa has 24 bits.
+pub const max_bottom = 1 << 24
+
+// A fraction from 1 to 2. Two that differ do so by at least 1 / max_bottom^2.
+pub data Ratio { top: Int, bottom: Int }
+  where 1 <= bottom <= max_bottom and bottom <= top <= 2 * bottom
+
+// Returns the least Ratio that's greater than top / bottom.
+//
+// This is Euclid's algorithm, as a walk down the Stern-Brocot tree. `low` and `high` close in on
+// the number from either side, and every fraction between them has a bottom of at least the sum of
+// theirs.
+pub fn Ratio.after(top: Size, bottom: Size) -> Ratio {
+  require bottom <= top < 2 * bottom
+
+  var low = Ratio { top: 1, bottom: 1 }, high = Ratio { top: 2, bottom: 1 }
+
+  // How far each is from the number, times both bottoms.
+  var below = top - bottom, above = 2 * bottom - top
+  while low.bottom + high.bottom <= max_bottom {
+    if below >= above {
+      steps = min(below / above, low.room_for(high))
+      low = low.toward(high, steps)
+      below -= steps * above
+    } else {
+      room = high.room_for(low)
+      steps = if below == 0 { room } else { min((above - 1) / below, room) }
+      high = high.toward(low, steps)
+      above -= steps * below
+    }
+  }
+
+  high
+}
+
+// Adds the other's top and bottom to this one's, this many times.
+inline fn Ratio.toward(self, other: Ratio, steps: Int) -> Ratio {
+  Ratio { top: @top + steps * other.top, bottom: @bottom + steps * other.bottom }
+}
+
+// Returns how many of those steps can be taken before the bottom is too large.
+inline fn Ratio.room_for(self, other: Ratio) -> Int { (max_bottom - @bottom) / other.bottom }
