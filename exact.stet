@@ -85,8 +85,20 @@ pub fn Monomial.reaches_at_fraction(self, goal: Power, x: Fraction) -> Bool {
     == (@weight.value() * power(x.numerator, @degree)
       >= goal.value() * power(x.denominator, @degree))
 
-  top = Power(Integer.from_int(x.numerator), @degree)
-  bottom = Power(Integer.from_int(x.denominator), @degree)
+  @reaches_at_quotient(goal, Integer.from_int(x.numerator), Integer.from_int(x.denominator))
+}
+
+pub fn Monomial.reaches_at_quotient(
+  self,
+  goal: Power,
+  dividend: Integer,
+  divisor: Integer,
+) -> Bool {
+  claim result
+    == (@weight.value() * power(dividend.value(), @degree)
+      >= goal.value() * power(divisor.value(), @degree))
+
+  (top, bottom) = (Power(dividend, @degree), Power(divisor, @degree))
   if @weight.times(top) is some(left) and goal.times(bottom) is some(right) {
     if left.is_at_least(right) is some(answer) { return answer }
   }

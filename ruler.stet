@@ -3,7 +3,11 @@ import big { Integer }
 import ./curve { Curve }
 import ./exact { Bits, Light, Monomial, Power, white_bits }
 import ./meaning { exact_goal, exact_weight, has_reached, is_below_top_of_toe }
+import ./ratio { Ratio }
 import ./search { first_passing }
+
+// To place a mark more finely, the gap between two floats is cut into 2^slice_bits slices.
+pub const slice_bits = 25
 
 // A curve whose signals are marked off in equal steps, so that mark n is the signal n / steps.
 pub type Ruler {
@@ -65,6 +69,38 @@ pub fn Ruler.nearest_float_to(self, mark: Size, low: Bits, high: Bits) -> Bits {
   first_passing(low, high, @guess(mark), bits => target.is_reached(Light.halfway_after(bits)))
 }
 
+// Takes the first float at which the curve has reached a mark, and returns the start of the slice
+// below it in which the curve gets there.
+pub fn Ruler.last_slice_before(self, mark: Size, first: Bits) -> Light {
+  require first > 0
+
+  target = @target(mark)
+  start = slice_after(first - 1, 0)
+  guess = (@estimate(mark).ldexp(start.shift) - F64(start.mantissa)).to_int_clamped()
+  reached = first_passing(
+    1,
+    1 << slice_bits,
+    guess,
+    slices => target.is_reached(slice_after(first - 1, slices)),
+  )
+  slice_after(first - 1, reached - 1)
+}
+
+fn slice_after(bits: Bits, slices: Bits) -> Light {
+  float = Light.of_float(bits)
+  Light { mantissa: (float.mantissa << slice_bits) + slices, shift: float.shift + slice_bits }
+}
+
+// Returns true if the curve has reached a mark at the light ratio / 2^shift.
+pub fn Ruler.is_reached_at(self, mark: Size, ratio: Ratio, shift: u8) -> Bool {
+  (top, bottom) = (Integer.from_int(ratio.top), Integer.from_int(ratio.bottom).shl(shift))
+  if not @past_toe.reaches_at_quotient(@toe_end, top, bottom) {
+    return @on_toe.reaches_at_quotient(@toe_goal(mark), top, bottom)
+  }
+
+  @toe_passes(mark) or @on_power.reaches_at_quotient(@goal(mark), top, bottom)
+}
+
 // Returns true if the toe climbs past a mark, and the power part then starts below it.
 pub fn Ruler.falls_back_over(self, mark: Size) -> Bool {
   claim if mark > 0 { result == meaning.falls_over(@curve, mark, @steps) }
@@ -97,7 +133,7 @@ fn Target.is_reached(self, light: Light) -> Bool {
   claim result == has_reached(@ruler.curve, light, @mark, @ruler.steps)
 
   if not @ruler.past_toe.reaches(@ruler.toe_end, light) {
-    return @ruler.on_toe.reaches(Power(product(@mark, @ruler.curve.toe_slope.denominator)), light)
+    return @ruler.on_toe.reaches(@ruler.toe_goal(@mark), light)
   }
 
   @ruler.toe_passes(@mark) or @ruler.on_power.reaches(@goal, light)
@@ -106,6 +142,9 @@ fn Target.is_reached(self, light: Light) -> Bool {
 fn Ruler.toe_passes(self, mark: Size) -> Bool {
   if mark == 0 { @curve.toe_end.numerator > 0 } else { mark < @first_mark_after_toe }
 }
+
+// Returns the right side of the toe's inequality.
+fn Ruler.toe_goal(self, mark: Size) -> Power { Power(product(mark, @curve.toe_slope.denominator)) }
 
 // Returns the right side of the power part's inequality.
 fn Ruler.goal(self, mark: Size) -> Power {
@@ -116,15 +155,23 @@ fn Ruler.goal(self, mark: Size) -> Power {
   raised(@curve, Integer.from_i128(base))
 }
 
-// Estimates the bits of the light at a mark. It only tells the search where to start, so its
-// rounding errors can't reach a table.
-fn Ruler.guess(self, mark: Size) -> Int {
+// Estimates the light at a mark. It only tells a search where to start, so its rounding errors
+// can't reach a table.
+fn Ruler.estimate(self, mark: Size) -> F64 {
   signal = F64(mark) / F64(@steps)
   (slope, end) = (@curve.toe_slope.approximate(), @curve.toe_end.approximate())
-  if signal < slope * end { return F32(signal / slope).bits() }
-  offset = @curve.offset.approximate()
-  F32(((signal + offset) / (1.0 + offset)).pow(1.0 / @curve.exponent.approximate())).bits()
+  if signal < slope * end { return signal / slope }
+  (offset, gamma) = (@curve.offset.approximate(), 1.0 / @curve.exponent.approximate())
+
+  // A large offset puts the base so near to 1 that most of its digits would be lost.
+  if offset > 1.0 {
+    return (((signal - 1.0) / (1.0 + offset)).log1p() * gamma).exp()
+  }
+
+  ((signal + offset) / (1.0 + offset)).pow(gamma)
 }
+
+fn Ruler.guess(self, mark: Size) -> Int { F32(@estimate(mark)).bits() }
 
 // Returns the left side of the power part's inequality, for signals with this denominator.
 fn power_part(curve: Curve, denominator: Integer) -> Monomial {
