@@ -9,7 +9,7 @@
 
 pub module
 
-part straight
+part premultiplied, straight
 
 import ./alphas
 import ./buckets { Buckets }
@@ -20,6 +20,7 @@ import ./levels as placing
 import ./meaning { clamped, falls_at_joint, is_nearest, rounds_to }
 import ./palette { Palette, prefetch_start }
 import ./pixel as pixels
+import ./quotients { Quotients }
 import ./search { first_passing }
 
 // A straight toe and then a power, such as `Curve.srgb()`. Its numbers are exact Fractions.
@@ -48,7 +49,7 @@ NoSuchLevel is Shown {
 // Converts in both directions, for one curve and one number of levels.
 pub type Table {
   pub readonly max_level: MaxLevel,
-  curve: ProofOnly<Curve>,
+  curve: Curve,
   buckets: Buckets,
   palette: Palette,
 } where palette.lights.size == max_level + 1 and buckets.max_level == max_level
@@ -84,7 +85,7 @@ pub fn Table.new(curve: Curve, max_level: MaxLevel) -> Table fails Refusal {
   levels = placing.Levels(curve, max_level)
   Table {
     max_level,
-    curve: proof_only(curve),
+    curve,
     buckets: Buckets(levels.starts),
     palette: Palette(levels.lights.map(bits => F32.from_bits(bits))),
   }
@@ -124,8 +125,17 @@ pub fn Table.darkest(self, level: u16) -> F32 fails NoSuchLevel {
   claim terminates
 
   @check(level)
-  if @buckets.kept_starts.get(level) is some(start) { return F32.from_bits(start) }
-  if level == 0 { return 0.0 }
+  F32.from_bits(@start(level))
+}
+
+// Returns the bits of a level's first float.
+fn Table.start(self, level: u16) -> u32 {
+  proved require level <= @max_level
+
+  claim result == @buckets.starts[level]
+
+  if @buckets.kept_starts.get(level) is some(start) { return start }
+  if level == 0 { return 0 }
 
   // The boundary is about halfway from the light of the level below to this one's.
   (low, high) = (Int(@palette.lights[level - 1].bits()), Int(@palette.lights[level].bits()))
@@ -133,7 +143,7 @@ pub fn Table.darkest(self, level: u16) -> F32 fails NoSuchLevel {
     @encode(F32.from_bits(u32(bits))) == level
   })
 
-  F32.from_bits(u32(first))
+  u32(first)
 }
 
 // Encodes each light into the same place in `levels`.
