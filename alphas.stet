@@ -61,3 +61,23 @@ pub inline fn decode_row<T: Plain>(
     }
   })
 }
+
+// The same as `decode_row`, but it also multiplies each color by its alpha.
+pub inline fn multiply_row<T: Plain>(
+  pixel: Pixel,
+  max_level: MaxLevel,
+  levels: [T],
+  edit lights: [F32],
+  widen: pure fn(T) -> u16,
+) {
+  require lights.size == levels.size
+
+  pixel.specialize(fixed => {
+    for n in 0..levels.size / fixed.size {
+      at = n * fixed.size + fixed.size - 1
+      alpha = decode(widen(levels[at]), max_level)
+      for k in 0..fixed.size - 1 { lights[n * fixed.size + k] *= alpha }
+      lights[at] = alpha
+    }
+  })
+}

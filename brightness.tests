@@ -1,3 +1,12 @@
+import sim
+import tasks
+
+fn panics<E: Copy>(convert: fn() -> Size fails E) -> Bool {
+  sim.allow_panics(1)
+  _ = tasks.isolated(() => convert()) catch _ { return true }
+  false
+}
+
 fn standard_curves() -> List<Curve> {
   [Curve.srgb(), Curve.bt709(), Curve.adobe_rgb(), Curve.prophoto(), Curve.lightness()]
 }

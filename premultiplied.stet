@@ -19,7 +19,13 @@ const least_floats_in_level = 3
 const least_start = (127 - 108) << 23
 
 // A Table that's been prepared for premultiplied rows.
-pub type Premultiplied { pub readonly table: Table, quotients: Quotients }
+pub type Premultiplied {
+  pub readonly table: Table,
+  quotients: Quotients,
+  // Any levels that are fragile are in this range, which is usually empty.
+  fragile_start: Size,
+  fragile_end: Size,
+}
 
 // Places each of a table's boundaries again, more finely, so build one once and keep it. Every
 // level above 0 needs at least three floats, and none below 2^-108. It fails with the lowest that
@@ -27,15 +33,35 @@ pub type Premultiplied { pub readonly table: Table, quotients: Quotients }
 pub fn Premultiplied.new(take table: Table) -> Premultiplied fails NarrowLevel {
   starts = List.filled_by(table.max_level + 1, level => table.start(u16(level)))
   for level in 1..=table.max_level {
-    end = starts.get(level + 1) else (white_bits + 1)
-    if starts[level] < least_start or end - starts[level] < least_floats_in_level {
+    if starts[level] < least_start
+        or end_of(starts, level) - starts[level] < least_floats_in_level {
       fail NarrowLevel { level: u16(level) }
     }
   }
 
   quotients = Quotients(table.curve, starts)
-  Premultiplied { table, quotients }
+  var fragile_start: Size = 0, fragile_end: Size = 0
+  for level, light in table.palette.lights {
+    if is_fragile(starts, level, light.bits()) {
+      if fragile_end == 0 { fragile_start = level }
+      fragile_end = level + 1
+    }
+  }
+
+  Premultiplied { table, quotients, fragile_start, fragile_end }
 }
+
+// Returns true if rounding the product of a level's light and an alpha might take it out of that
+// level. That moves its quotient by two floats at most, or not at all if it's black or white.
+fn is_fragile(starts: [u32], level: Size, light: u32) -> Bool {
+  require level < starts.size
+
+  if light == 0 or light == white_bits { return false }
+  light < least_start or light - 2 < starts[level] or end_of(starts, level) <= Int(light) + 2
+}
+
+// Returns the bits of the first float after a level.
+fn end_of(starts: [u32], level: Size) -> Int { starts.get(level + 1) else (white_bits + 1) }
 
 // Gives each color the level of its exact quotient by its float alpha. Alpha is encoded as in a
 // straight row, and if its level is 0 then so are its colors'.
@@ -52,4 +78,56 @@ pub simd fn Premultiplied.encode_bytes(self, pixel: Pixel, lights: [F32], edit l
 
   @quotients.fill(pixel, lights, edit levels, level => u8(level))
   alphas.encode_row(pixel, @table.max_level, lights, edit levels, level => u8(level))
+}
+
+// Gives each color the float product of its level's light and its decoded alpha. If that wouldn't
+// encode back to the level, it gets the nearest float that does. If any level is too high, it
+// writes nothing, and fails with the highest.
+pub simd fn Premultiplied.decode_row(self, pixel: Pixel, levels: [u16], edit lights: [F32])
+    fails NoSuchLevel {
+  require lights.size == levels.size, levels.size % pixel.size == 0
+
+  @table.decode_row(levels, edit lights)
+  @multiply(pixel, levels, edit lights, level => level)
+}
+
+// The same as `decode_row`, for levels that are stored in bytes.
+pub simd fn Premultiplied.decode_bytes(self, pixel: Pixel, levels: [u8], edit lights: [F32])
+    fails NoSuchLevel {
+  require lights.size == levels.size, levels.size % pixel.size == 0
+
+  @table.decode_bytes(levels, edit lights)
+  @multiply(pixel, levels, edit lights, level => u16(level))
+}
+
+// Premultiplies a row that's been decoded as a plain one.
+inline fn Premultiplied.multiply<T: Plain>(
+  self,
+  pixel: Pixel,
+  levels: [T],
+  edit lights: [F32],
+  widen: pure fn(T) -> u16,
+) {
+  require lights.size == levels.size, levels.size % pixel.size == 0
+
+  alphas.multiply_row(pixel, @table.max_level, levels, edit lights, widen)
+  if @fragile_end == 0 { return }
+  for i, stored in levels {
+    level = widen(stored)
+    if @may_be_fragile(level) and not pixel.is_alpha(i) {
+      lights[i] = @mended(lights[i], level, widen(levels[pixel.alpha_of(i)]))
+    }
+  }
+}
+
+inline fn Premultiplied.may_be_fragile(self, level: u16) -> Bool {
+  @fragile_start <= level < @fragile_end
+}
+
+// Returns the float that's nearest to a rounded product, of those that encode to its level. The
+// exact product is inside the level, so if rounding left it, the next float is back inside.
+fn Premultiplied.mended(self, product: F32, level: u16, alpha_level: u16) -> F32 {
+  found = @quotients.level(product, alphas.decode(alpha_level, @table.max_level))
+  if found == level or alpha_level == 0 { return product }
+  F32.from_bits(if found < level { product.bits() + 1 } else { product.bits() - 1 })
 }

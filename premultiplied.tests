@@ -1,6 +1,6 @@
 const premultiplied8 = Premultiplied(srgb8)
 
-// This converts a row of 16-bit levels, and checks that a row of bytes would agree.
+// These two convert a row of 16-bit levels, and check that a row of bytes would agree.
 fn Premultiplied.stored(self, pixel: Pixel, lights: [F32]) -> List<u16> {
   var levels = List.filled(lights.size, u16(9)), bytes = List.filled(lights.size, u8(9))
   @encode_row(pixel, lights, edit levels)
@@ -10,6 +10,17 @@ fn Premultiplied.stored(self, pixel: Pixel, lights: [F32]) -> List<u16> {
   }
 
   levels
+}
+
+fn Premultiplied.loaded(self, pixel: Pixel, levels: [u16]) -> List<F32> {
+  var lights = List.filled(levels.size, F32(9.0)), from_bytes = List.filled(levels.size, F32(9.0))
+  @decode_row(pixel, levels, edit lights)
+  if levels.all(level => level <= 255) {
+    @decode_bytes(pixel, levels.map(level => u8(level)), edit from_bytes)
+    expect from_bytes == lights
+  }
+
+  lights
 }
 
 test "a premultiplied color gets its quotient's level" {
@@ -73,4 +84,101 @@ test "a level needs three floats to be premultiplied, and none below 2^-108" {
   }
 
   expect Premultiplied(Table(Curve { exponent: Fraction(1, 108) }, 1)) succeeds
+}
+
+test "a color decodes to its light times its alpha" {
+  expect premultiplied8.loaded(:rgba, [128, 0, 255, 51]) == [0.0431721024, 0.0, 0.2, 0.2]
+  expect premultiplied8.loaded(:rgba, [128, 0, 255, 0]).all(light => light.bits() == 0)
+}
+
+// Returns a gray row with one level under each alpha but 0.
+fn under_each_alpha(level: Int, max_level: Size) -> List<u16> {
+  List.filled_by(2 * max_level, i => u16(if i % 2 == 0 { level } else { i / 2 + 1 }))
+}
+
+test "a product that's rounded up out of its level is moved down" {
+  bt709 = Premultiplied(Table(Curve.bt709(), 4095))
+  expect bt709.loaded(:gray_alpha, [332, 223, 332, 0]) == [0.000980219687, 0.0544566549, 0.0, 0.0]
+  expect bt709.stored(:gray_alpha, [0.000980219687, 0.0544566549]) == [332, 223]
+  expect bt709.table.decode(332) * 0.0544566549 == 0.000980219804
+  expect bt709.stored(:gray_alpha, [0.000980219804, 0.0544566549]) == [333, 223]
+
+  row = under_each_alpha(332, 4095)
+  expect bt709.stored(:gray_alpha, bt709.loaded(:gray_alpha, row)) == row
+}
+
+// Checks a level under each alpha, and returns the sum of the floats that its products were moved
+// by.
+fn Premultiplied.check_products(self, level: Int) -> Int {
+  row = under_each_alpha(level, @table.max_level)
+  lights = @loaded(:gray_alpha, row)
+  expect @stored(:gray_alpha, lights) == row
+  var total = 0
+  for at in 0..row.size by 2 {
+    product = @table.decode(u16(level)) * lights[at + 1]
+    moved = Int(lights[at].bits()) - product.bits()
+    expect moved.abs() == Int(@quotients.level(product, lights[at + 1]) != level)
+    total += moved
+  }
+
+  total
+}
+
+test "a product that's rounded down out of its level is moved up" {
+  // This jumps from 190.5 to 191.25 at the light 0.75, so level 191 decodes to its first float.
+  curve = Curve { exponent: Fraction(1), toe_slope: Fraction(254, 255), toe_end: Fraction(3, 4) }
+  expect Premultiplied(Table(curve, 255)).check_products(191) > 0
+}
+
+test "a level with just three floats comes back under each alpha" (
+  twelfths: Term,
+  shift: Hundredths,
+) {
+  // The toe reaches level 1 of 255 at this float, and the curve then jumps to level 2.
+  (first, unit) = ((1 << 24) - 3 - (twelfths - 1) * 700_000, 1 << (32 + shift % 20))
+  curve = Curve {
+    exponent: Fraction(1),
+    offset: Fraction(-3, 510),
+    toe_slope: Fraction(unit, 510 * first),
+    toe_end: Fraction(2 * first + 5, 2 * unit),
+  }
+
+  narrow = Premultiplied(Table(curve, 255))
+  _ = narrow.check_products(1)
+}
+
+test "any curve's pixels come back, and a product is only moved if it has to be" (
+  p: Term,
+  q: Term,
+  offset: Hundredths,
+  toe_end: Hundredths,
+  max_level: Term,
+) {
+  curve = joined_curve(Fraction(p, q), Fraction(offset, 500), Fraction(toe_end, 100))
+  table = Table(curve, 3 * max_level) catch :doubles_back(:toe) { return }
+  premultiplied = Premultiplied(table)
+  for level in 0..=table.max_level { _ = premultiplied.check_products(level) }
+}
+
+test "a premultiplied row fails with its highest level, even under alpha 0, and nothing is written" {
+  srgb = Premultiplied(Table(Curve.srgb(), 1023))
+  var lights = [F32(9.0); 8]
+  levels: List<u16> = [1, 2, 3, 1024, 2000, 0, 0, 0]
+  expect srgb.decode_row(:rgba, levels, edit lights) fails NoSuchLevel { level: 2000, .. }
+  expect srgb.decode_row(:rgba, levels[..4], edit lights[..4]) fails NoSuchLevel { level: 1024, .. }
+
+  small = Premultiplied(Table(Curve.srgb(), 63))
+  expect small.decode_bytes(:gray_alpha, [1, 64], edit lights[..2]) fails NoSuchLevel {
+    level: 64,
+    max_level: 63,
+  }
+
+  expect lights.all(light => light == 9.0)
+}
+
+test "a premultiplied row may be empty, but may not have a partial pixel" {
+  (pixel, size) = (each(Pixel.all), each(0..=6))
+  is_partial = size % pixel.size != 0
+  expect panics(() => premultiplied8.stored(pixel, List.filled(size, F32(0.5))).size) == is_partial
+  expect panics(() => premultiplied8.loaded(pixel, List.filled(size, u16(1))).size) == is_partial
 }

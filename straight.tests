@@ -1,6 +1,3 @@
-import sim
-import tasks
-
 // These two convert a row of 16-bit levels, and check that a row of bytes would agree.
 fn Table.stored(self, pixel: Pixel, lights: [F32]) -> List<u16> {
   var levels = List.filled(lights.size, u16(9)), bytes = List.filled(lights.size, u8(9))
@@ -75,12 +72,6 @@ test "a straight row fails with its highest level, even under alpha 0, and nothi
   }
 
   expect lights.all(light => light == 9.0)
-}
-
-fn panics<E: Copy>(convert: fn() -> Size fails E) -> Bool {
-  sim.allow_panics(1)
-  _ = tasks.isolated(() => convert()) catch _ { return true }
-  false
 }
 
 test "a straight row may be empty, but may not have a partial pixel" {
