@@ -6,9 +6,14 @@
 // is the whole correction step.
 //
 // A bucket that has several boundaries is crowded. Its floats are searched for.
+
+part colors
+
+import masks
 import ./exact { white_bits }
-import ./layout { Layout, max_shift }
+import ./layout { Layout, Margin, max_shift }
 import ./meaning { clamped }
+import ./pixel { Pixel }
 
 const one_level = 1 << max_shift
 
@@ -44,6 +49,7 @@ pub type Buckets {
   crowd_end: u32,
   // Whether the layout is uniform and no bucket is crowded, as is usual up to 10 bits.
   is_simple: Bool,
+  margin: Margin,
 }
   where 1 <= entries.size <= white_bits
     and entries.all(entry => entry <= Int(max_level) * one_level)
@@ -85,7 +91,7 @@ spec fn is_served(
 }
 
 // Takes the bits of each level's first float.
-pub fn Buckets.new(starts: [u32]) -> Buckets {
+pub fn Buckets.new(starts: [u32], margin: Margin = 0) -> Buckets {
   require 2 <= starts.size <= 0x1_0000, starts[0] == 0, starts[starts.size - 1] <= white_bits
   proved require every level in 1..starts.size { starts[level - 1] < starts[level] }
 
@@ -97,7 +103,7 @@ pub fn Buckets.new(starts: [u32]) -> Buckets {
     every low in 0..high { starts[low] < starts[high] }
   }
 
-  layout = Layout(starts)
+  layout = Layout(starts, margin)
   var entries = List<u32>(), level = 0, crowd_start = 0, crowd_end = 0
   entries.reserve(layout.bucket_count)
   proof layout.ends_are_in_order(0)
@@ -120,7 +126,11 @@ pub fn Buckets.new(starts: [u32]) -> Buckets {
     end = layout.next_bucket(first)
     while starts.get(level + 1) is some(next) and next <= first { level += 1 }
     var entry = level * one_level
-    if starts.get(level + 1) is some(next) and next < end { entry += one_level - next % one_level }
+
+    // A boundary just past the bucket counts too, so that a sum shows when one is near.
+    if starts.get(level + 1) is some(next) and next / one_level == first / one_level {
+      entry += one_level - next % one_level
+    }
 
     // The addition carries just for the floats that have reached the next level.
     prove every bits in first..end {
@@ -131,7 +141,7 @@ pub fn Buckets.new(starts: [u32]) -> Buckets {
     // White starts the last bucket, so nothing carries there.
     prove if end > white_bits { first == white_bits and level == starts.size - 1 }
     entries.push(u32(entry))
-    if starts.get(level + 2) is some(second) and second < end {
+    if starts.get(level + 2) is some(second) and second < end + margin {
       if crowd_end == 0 { crowd_start = first }
       crowd_end = end
     }
@@ -150,6 +160,7 @@ pub fn Buckets.new(starts: [u32]) -> Buckets {
     crowd_start: u32(crowd_start),
     crowd_end: u32(crowd_end),
     is_simple,
+    margin,
   }
 }
 

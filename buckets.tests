@@ -54,6 +54,18 @@ test "buckets agree with the plain version, however the boundaries lie" (
   }
 }
 
+test "a sure level holds for two more floats, however the boundaries lie" (gaps: List<Gap>) {
+  starts = starts_with(gaps)
+  buckets = Buckets(starts, margin: 2)
+  for edge in buckets.telling_lights(starts) {
+    for light in [edge, edge.nextafter(-1.0)] {
+      level = buckets.sure_level(light) else continue
+      expect plain_level(starts, light) == level
+      expect plain_level(starts, light.nextafter(2.0).nextafter(2.0)) == level
+    }
+  }
+}
+
 test "the most levels, on neighboring floats at both ends of the range" {
   starts = List.filled_by(
     65_536,
@@ -88,6 +100,15 @@ fn rough_starts(gamma: F64, max_level: Size) -> List<u32> {
 test "zones part 16-bit levels in under 800 KB" {
   buckets = Buckets(rough_starts(each(1.0, 1.8, 2.2, 3.0), 65_535))
   expect buckets.crowd_end == 0 and 4 * buckets.entries.size < 800_000
+}
+
+test "a margin doesn't crowd them, and a round number is only unsure beside a boundary" {
+  starts = rough_starts(each(1.0, 1.8, 2.2, 3.0), each(255, 65_535))
+  buckets = Buckets(starts, margin: 2)
+  for light in [F32(0.0), 0.25, 0.5, 0.75, 1.0] {
+    is_near = starts.has(light.bits() + 1) or starts.has(light.bits() + 2)
+    expect (buckets.sure_level(light) is none) == is_near
+  }
 }
 
 test "rows of every short length agree with the plain version, with zones and without" {

@@ -23,6 +23,9 @@ const max_uniform_buckets = 8192
 // the usual bit depths, this is enough for a smooth curve with a gamma of 1 to 3.
 const max_buckets_per_level = 32
 
+// How many of the floats after a bucket count as its own, when its boundaries are counted.
+pub type Margin = u32 where it <= 2
+
 type Shift = u32 where min_shift <= it <= max_shift
 type Shifts = [Shift; zone_count]
 
@@ -74,15 +77,15 @@ pub proof fn Layout.ends_are_in_order(self, bits: u32) {
 }
 
 // Takes the bits of each level's first float.
-pub fn Layout.new(starts: [u32]) -> Layout {
+pub fn Layout.new(starts: [u32], margin: Margin) -> Layout {
   proved require starts.size >= 2, starts[1] <= white_bits
-  proved require every level in 1..starts.size { starts[level] > 0 }
+  proved require every level in 1..starts.size { starts[level] >= level }
 
   // Darker light is looked up in the first bucket, so that one has to be all black, or start at 0.
   claim result.origin == 0 or result.origin + (1 << max_shift) <= starts[1]
 
   origin = max(Int(starts[1] >> max_shift) - 1, 0) << max_shift
-  shifts = choose_shifts(starts, origin)
+  shifts = choose_shifts(starts, origin, margin)
   var bases: [Base; zone_count] = [0; zone_count], bucket_count = 0
   for zone, shift in shifts {
     invariant every done in 0..zone { is_numbered_on(done, shifts, bases, origin) }
@@ -108,13 +111,13 @@ pub fn Layout.new(starts: [u32]) -> Layout {
 
 // Returns the shifts of the largest buckets that part all the boundaries, or else of the smallest
 // that are allowed.
-fn choose_shifts(starts: [u32], origin: Size) -> Shifts {
-  proved require origin < white_bits, every level in 1..starts.size { starts[level] > 0 }
+fn choose_shifts(starts: [u32], origin: Size, margin: Margin) -> Shifts {
+  proved require origin < white_bits, every level in 1..starts.size { starts[level] >= level }
 
   var shifts: Shifts = [max_shift; zone_count]
   for level in 1..starts.size - 1 {
     // The floats on either side of a level need different leading bits.
-    (below, above) = (starts[level] - 1, starts[level + 1])
+    (below, above) = (starts[level] - 1, starts[level + 1] - margin)
     edit shift = shifts[zone_of(above)]
     shift = u32(((below ^ above).bit_width() - 1).clamp(min_shift, shift))
   }

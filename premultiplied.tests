@@ -182,3 +182,55 @@ test "a premultiplied row may be empty, but may not have a partial pixel" {
   expect panics(() => premultiplied8.stored(pixel, List.filled(size, F32(0.5))).size) == is_partial
   expect panics(() => premultiplied8.loaded(pixel, List.filled(size, u16(1))).size) == is_partial
 }
+
+// Returns a row whose colors are within a few floats of a boundary, under alphas of all sizes.
+fn near_boundaries(table: Table, pixel: Pixel, count: Size) -> List<F32> {
+  var lights = List<F32>()
+  for n in 0..count {
+    alpha = F32(n % 37 + 1) / F32(37 + n * n)
+    for k in 1..pixel.size {
+      boundary = table.darkest(u16(1 + (7 * n + 31 * k) % table.max_level))
+      lights.push(F32.from_bits(u32((boundary * alpha).bits() + (n + k) % 4 - 2)))
+    }
+
+    lights.push(alpha)
+  }
+
+  lights
+}
+
+fn Premultiplied.expect_independent(self, pixel: Pixel, lights: [F32]) {
+  levels = @stored(pixel, lights)
+  decoded = @loaded(pixel, levels)
+  for at in 0..lights.size by pixel.size {
+    end = at + pixel.size
+    expect @stored(pixel, lights[at..end]) == levels[at..end]
+    expect @loaded(pixel, levels[at..end]) == decoded[at..end]
+  }
+}
+
+test "a premultiplied row of any length converts as its pixels do" (
+  pixel: Pixel,
+  odd_lights: List<F32>,
+  count: Hundredths,
+) {
+  odd = odd_lights[odd_lights.size % pixel.size..]
+  premultiplied8.expect_independent(pixel, odd + near_boundaries(srgb8, pixel, count) + odd)
+}
+
+test "so does one whose table has zones, crowded buckets or a fragile level" {
+  cliff = Curve {
+    exponent: Fraction(200),
+    offset: Fraction(-1, 2),
+    toe_slope: Fraction(1),
+    toe_end: Fraction(1, 2),
+  }
+
+  (curve, max_level) = each((Curve.adobe_rgb(), 1000), (cliff, 250), (Curve.bt709(), 4095))
+  premultiplied = Premultiplied(Table(curve, max_level))
+  for pixel in Pixel.all {
+    for count in [3, 4, 7, 8, 9, 17, 300] {
+      premultiplied.expect_independent(pixel, near_boundaries(premultiplied.table, pixel, count))
+    }
+  }
+}

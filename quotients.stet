@@ -1,8 +1,8 @@
 // Finds the level of a premultiplied color, which is that of its exact quotient by alpha.
 //
-// Dividing in floats comes within one float of that quotient. So a level is looked up as if it
-// started one float late, which never gives too high an answer, and the next level's Threshold says
-// whether to add one.
+// Dividing in floats comes within one float of that quotient. So the estimate is looked up as if
+// each level started one float late, which never gives too high an answer. It can only be too low
+// in the two floats before such a start, and there the level's Threshold decides.
 import ./alphas
 import ./buckets { Buckets }
 import ./curve { Curve }
@@ -30,7 +30,7 @@ pub fn Quotients.new(curve: Curve, starts: [u32]) -> Quotients {
   })
 
   Quotients {
-    late_buckets: Buckets(late_starts),
+    late_buckets: Buckets(late_starts, margin: 2),
     thresholds: List.filled_by(
       max_level,
       below => Threshold(ruler, 2 * below + 1, starts[below + 1]),
@@ -40,10 +40,8 @@ pub fn Quotients.new(curve: Curve, starts: [u32]) -> Quotients {
 }
 
 // Returns a color's level, which is 0 if its alpha's is.
-pub inline fn Quotients.level(self, color: F32, alpha: F32) -> u16 {
-  least = @late_buckets.level(@estimate(color, alpha))
-  next = @thresholds.get(least) else return least
-  least + u16(alpha >= @least_alpha and next.is_reached(exactly(color), exactly(alpha)))
+pub fn Quotients.level(self, color: F32, alpha: F32) -> u32 {
+  @late_buckets.sure_level(@estimate(color, alpha)) else @settle(color, alpha)
 }
 
 // Encodes a row's colors. `narrow` converts a level to the row's type.
@@ -56,14 +54,25 @@ pub inline fn Quotients.fill<T: Plain>(
 ) {
   require levels.size == lights.size, lights.size % pixel.size == 0
 
-  for i, color in lights {
-    if not pixel.is_alpha(i) { levels[i] = narrow(@level(color, lights[pixel.alpha_of(i)])) }
-  }
+  @late_buckets.fill_colors(
+    pixel,
+    lights,
+    edit levels,
+    narrow,
+    (color, alpha) => @estimate(color, alpha),
+    (color, alpha) => @settle(color, alpha),
+  )
 }
 
 inline fn Quotients.estimate(self, color: F32, alpha: F32) -> F32 {
   quotient = color / (if alpha < 1.0 { alpha } else { F32(1.0) })
   if alpha >= @least_alpha { quotient } else { 0.0 }
+}
+
+fn Quotients.settle(self, color: F32, alpha: F32) -> u32 {
+  least = u32(@late_buckets.level(@estimate(color, alpha)))
+  next = @thresholds.get(least) else return least
+  least + u32(alpha >= @least_alpha and next.is_reached(exactly(color), exactly(alpha)))
 }
 
 // Returns the value that a color or an alpha counts as.
