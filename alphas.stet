@@ -1,10 +1,18 @@
 // Converts alpha, which never goes through a curve.
-import ./exact { white_bits }
+import big
+import ./exact { Bits, Light, white_bits }
+import ./floats { counted, floats_round_closely, one, value }
 import ./levels { MaxLevel }
+import ./meaning { clamped }
 import ./pixel { Pixel }
 
 // This is 2^-17, which is below half a level of any table.
 const faint_bits = (127 - 17) << 23
+
+// Whether alpha times the highest level is within half of this level. A tie goes up.
+pub spec fn rounds_to(alpha: F32, max_level: Int, level: Int) -> Bool {
+  (2 * level - 1) * one() <= 2 * max_level * counted(alpha) < (2 * level + 1) * one()
+}
 
 // Returns alpha's exact value times the highest level, rounded with a tie going up. NaN and
 // negative alpha count as 0, and alpha above 1 as 1.
@@ -12,18 +20,75 @@ pub inline fn encode(alpha: F32, max_level: MaxLevel) -> u32 {
   claim result <= max_level
 
   bits = (if alpha > 0.0 { alpha } else { F32(0.0) }).bits().clamp(faint_bits, white_bits)
-  (mantissa, shift) = (bits % (1 << 23) + (1 << 23), 150 - (bits >> 23))
+  rounded(bits % (1 << 23) + (1 << 23), 150 - (bits >> 23), max_level)
+}
+
+// Rounds mantissa / 2^shift * max_level.
+inline fn rounded(mantissa: u32, shift: u32, max_level: MaxLevel) -> u32 {
+  require mantissa < 1 << 24, 23 <= shift <= 40
+
+  claim (2 * result - 1) * (1 << shift)
+    <= 2 * max_level * mantissa
+    < (2 * result + 1) * (1 << shift)
 
   // A float product would round twice. The whole one has 40 bits, but its lowest 8 can't change the
   // level, and without them it fits a vector's 32-bit lane.
   product = mantissa / 256 * u32(max_level) + mantissa % 256 * u32(max_level) / 256
+  prove product == mantissa * max_level / 256
   half_levels = product >> (shift - 9)
   (half_levels + 1) / 2
 }
 
 // Returns the float that's nearest to level / max_level. Both are exact as floats, so only the
 // division rounds.
-pub inline fn decode(level: u16, max_level: MaxLevel) -> F32 { F32(level) / F32(max_level) }
+pub inline fn decode(level: u16, max_level: MaxLevel) -> F32 { F32(level) / F32(u16(max_level)) }
+
+pub proof fn encode_is_exact(alpha: F32, max_level: MaxLevel) {
+  claim rounds_to(alpha, max_level, encode(alpha, max_level))
+
+  bits = max(clamped(alpha), faint_bits)
+  (light, level) = (Light.of_float(bits), encode(alpha, max_level))
+  prove level == rounded(u32(light.mantissa), u32(light.shift), max_level)
+  big.power_of_two_is_shift(light.shift)
+  floats.value_is_fraction(bits)
+  floats.values_rise(clamped(alpha), bits)
+}
+
+// An alpha has only one level, and a greater alpha's is no lower.
+pub proof fn levels_rise(faint: F32, strong: F32, max_level: MaxLevel) {
+  require clamped(faint) <= clamped(strong)
+
+  claim encode(faint, max_level) <= encode(strong, max_level)
+
+  encode_is_exact(faint, max_level)
+  encode_is_exact(strong, max_level)
+  floats.values_rise(clamped(faint), clamped(strong))
+}
+
+pub proof fn level_comes_back(level: u16, max_level: MaxLevel) {
+  require level <= max_level, floats_round_closely()
+
+  alpha = decode(level, max_level)
+
+  claim encode(alpha, max_level) == level
+  claim alpha.bits() <= white_bits and (level > 0 or alpha.bits() == 0)
+
+  prove floats.divides_levels_closely(level, u16(max_level))
+  encode_is_exact(alpha, max_level)
+  if level > 0 { close_share_rounds_back(alpha.bits(), level, max_level) }
+}
+
+proof fn close_share_rounds_back(bits: Bits, level: Int, max_level: MaxLevel) {
+  require 0 < level <= max_level, floats.is_close(bits, level, max_level)
+
+  claim (2 * level - 1) * one() <= 2 * max_level * value(bits) < (2 * level + 1) * one()
+
+  floats.value_is_fraction(faint_bits)
+  if bits < faint_bits { floats.values_rise(bits + 1, faint_bits) }
+  prove bits >= faint_bits
+  floats.step_is_small(bits - 1)
+  if bits < white_bits { floats.step_is_small(bits) }
+}
 
 // Encodes a row's alphas, and leaves its colors alone. `narrow` converts a level to the row's type.
 pub inline fn encode_row<T: Plain>(
@@ -35,8 +100,26 @@ pub inline fn encode_row<T: Plain>(
 ) {
   require levels.size == lights.size
 
+  claim every i, light in lights {
+    identical(
+      levels[i],
+      if pixel.is_alpha(i) { narrow(encode(light, max_level)) } else { (old levels)[i] },
+    )
+  }
+
   pixel.specialize(fixed => {
     for n in 0..lights.size / fixed.size {
+      invariant every i, light in lights {
+        identical(
+          levels[i],
+          if i < n * fixed.size and fixed.is_alpha(i) {
+            narrow(encode(light, max_level))
+          } else {
+            (old levels)[i]
+          },
+        )
+      }
+
       at = n * fixed.size + fixed.size - 1
       levels[at] = narrow(encode(lights[at], max_level))
     }
@@ -53,6 +136,13 @@ pub inline fn decode_row<T: Plain>(
   widen: pure fn(T) -> u16,
 ) {
   require lights.size == levels.size
+
+  claim every i, level in levels {
+    identical(
+      lights[i],
+      if pixel.is_alpha(i) { decode(widen(level), max_level) } else { (old lights)[i] },
+    )
+  }
 
   pixel.specialize(fixed => {
     for n in 0..levels.size / fixed.size {

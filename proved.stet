@@ -1,6 +1,8 @@
 // The rules that take more than one call to state. They're proved for every Table, and use only
 // what a caller can see, so they don't depend on how meaning.stet describes a curve.
+import ./alphas
 import ./brightness { Table }
+import ./floats { floats_round_closely }
 
 pub proof fn levels_survive_a_round_trip(table: Table, level: u16) {
   require level <= table.max_level
@@ -31,4 +33,26 @@ pub proof fn levels_start_at_darkest(table: Table, level: u16, light: F32) {
 
   claim table.darkest(level) >= 0.0 and table.encode(table.darkest(level)) == level
   claim (table.encode(light) >= level) == (light >= table.darkest(level))
+}
+
+pub proof fn straight_colors_convert_as_plain_ones(table: Table, light: F32, level: u16) {
+  require level <= table.max_level
+
+  claim table.straight_level(light, is_alpha: false) == table.encode(light)
+  claim identical(table.straight_light(level, is_alpha: false), table.decode(level))
+}
+
+pub proof fn alpha_gets_its_exact_level(table: Table, alpha: F32) {
+  claim alphas.rounds_to(alpha, table.max_level, table.straight_level(alpha, is_alpha: true))
+
+  alphas.encode_is_exact(alpha, table.max_level)
+}
+
+pub proof fn straight_samples_survive_a_round_trip(table: Table, level: u16, is_alpha: Bool) {
+  require level <= table.max_level, floats_round_closely()
+
+  claim table.straight_level(table.straight_light(level, is_alpha), is_alpha) == level
+
+  alphas.level_comes_back(level, table.max_level)
+  levels_survive_a_round_trip(table, level)
 }

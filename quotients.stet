@@ -22,6 +22,8 @@ pub type Quotients {
 
 // Takes the bits of each level's first float.
 pub fn Quotients.new(curve: Curve, starts: [u32]) -> Quotients {
+  proved require every level in 1..starts.size { starts[level - 1] < starts[level] }
+
   max_level = starts.size - 1
   ruler = Ruler(curve, 2 * max_level)
   late_starts = List.filled_by(starts.size, level => starts[level] + u32(level > 0))

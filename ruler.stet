@@ -144,7 +144,11 @@ fn Ruler.toe_passes(self, mark: Size) -> Bool {
 }
 
 // Returns the right side of the toe's inequality.
-fn Ruler.toe_goal(self, mark: Size) -> Power { Power(product(mark, @curve.toe_slope.denominator)) }
+fn Ruler.toe_goal(self, mark: Size) -> Power {
+  claim result.value() == mark * @curve.toe_slope.denominator
+
+  Power(product(mark, @curve.toe_slope.denominator))
+}
 
 // Returns the right side of the power part's inequality.
 fn Ruler.goal(self, mark: Size) -> Power {

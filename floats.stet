@@ -1,0 +1,92 @@
+// Says what floats are worth, and what the claims about alpha suppose of their arithmetic.
+//
+// The prover can't follow a rounded product or quotient into its bits. So a claim that needs one
+// starts with `if floats_round_closely()`. IEEE 754 promises more than that, and floats.tests tries
+// it. None of this is compiled.
+import big { power }
+import ./exact { Bits, Light, white_bits }
+import ./meaning { clamped }
+
+// A float's exact value, as a multiple of the smallest float.
+pub spec fn value(bits: Bits) -> Int {
+  opaque
+
+  claim result >= 0 and (result == 0) == (bits == 0)
+
+  light = Light.of_float(bits)
+  light.mantissa * power(2, 149 - light.shift)
+}
+
+// The value that a color or an alpha counts as.
+pub spec fn counted(sample: F32) -> Int { value(clamped(sample)) }
+
+pub spec fn one() -> Int { value(white_bits) }
+
+// Whether top/bottom is between the floats on either side of this one. White stands for anything
+// brighter too.
+pub spec fn is_close(bits: Bits, top: Int, bottom: Int) -> Bool {
+  (bits == 0 or value(bits - 1) * bottom <= top * one())
+    and (bits == white_bits or top * one() <= value(bits + 1) * bottom)
+}
+
+pub spec fn divides_closely(color: F32, alpha: F32) -> Bool {
+  not (0.0 < alpha <= 1.0) or is_close(clamped(color / alpha), counted(color), counted(alpha))
+}
+
+pub spec fn multiplies_closely(light: F32, alpha: F32) -> Bool {
+  if light.bits() > white_bits or alpha.bits() > white_bits { return true }
+  product = (light * alpha).bits()
+  if light.bits() == 0 or alpha.bits() == 0 { return product == 0 }
+  if light.bits() == white_bits { return product == alpha.bits() }
+  product <= white_bits
+    and is_close(product, value(light.bits()) * value(alpha.bits()), one() * one())
+}
+
+pub spec fn divides_levels_closely(level: u16, max_level: u16) -> Bool {
+  if max_level == 0 or level > max_level { return true }
+  share = (F32(level) / F32(max_level)).bits()
+  if level == 0 { share == 0 } else { share <= white_bits and is_close(share, level, max_level) }
+}
+
+pub spec fn floats_round_closely() -> Bool {
+  opaque
+
+  (every a: F32 {
+    every b: F32 { divides_closely(a, b) and multiplies_closely(a, b) }
+  })
+    and every a: u16 {
+      every b: u16 { divides_levels_closely(a, b) }
+    }
+}
+
+pub proof fn values_rise(low: Bits, high: Bits) {
+  require low <= high
+
+  claim value(low) <= value(high)
+
+  (dark, bright) = (Light.of_float(low), Light.of_float(high))
+  if dark.shift > bright.shift {
+    big.power_of_two_is_monotonic(150 - dark.shift, 149 - bright.shift)
+  }
+}
+
+// A float is its mantissa over a power of two.
+pub proof fn value_is_fraction(bits: Bits) {
+  light = Light.of_float(bits)
+
+  claim value(bits) * power(2, light.shift) == light.mantissa * one()
+
+  big.exponents_add(2, 149 - light.shift, light.shift)
+  big.exponents_add(2, 23, 126)
+}
+
+// The next float is brighter by at least one part in 2^24, and for a normal float by at most two.
+pub proof fn step_is_small(bits: Bits) {
+  require bits < white_bits
+
+  claim (value(bits + 1) - value(bits)) * (1 << 24) > value(bits)
+  claim if bits >= 1 << 23 { (value(bits + 1) - value(bits)) * (1 << 23) <= value(bits) }
+
+  light = Light.of_float(bits)
+  prove value(bits + 1) == (light.mantissa + 1) * power(2, 149 - light.shift)
+}
