@@ -55,6 +55,29 @@ pub spec fn rounds_to(curve: Curve, max_level: Int, bits: Bits, level: Int) -> B
     and (level == max_level or not is_at_least(curve, light, 2 * level + 1, 2 * max_level))
 }
 
+// The next two say the same of a light that's the exact quotient top/bottom.
+pub spec fn quotient_is_at_least(curve: Curve, top: Int, bottom: Int, n: Int, d: Int) -> Bool {
+  (slope, end) = (curve.toe_slope, curve.toe_end)
+  if end.denominator * top < end.numerator * bottom {
+    slope.numerator * d * top >= n * slope.denominator * bottom
+  } else {
+    power_is_at_least(curve, top, bottom, n, d)
+  }
+}
+
+pub spec fn quotient_rounds_to(
+  curve: Curve,
+  max_level: Int,
+  top: Int,
+  bottom: Int,
+  level: Int,
+) -> Bool {
+  steps = 2 * max_level
+  0 <= level <= max_level
+    and (level == 0 or quotient_is_at_least(curve, top, bottom, 2 * level - 1, steps))
+    and (level == max_level or not quotient_is_at_least(curve, top, bottom, 2 * level + 1, steps))
+}
+
 // Whether the signal is below n/d at every float before this one, and at no float from it on.
 pub spec fn is_boundary(first: Int, curve: Curve, n: Int, d: Int) -> Bool {
   every bits: Bits {
@@ -99,6 +122,15 @@ pub spec fn power_starts_below(curve: Curve, n: Int, d: Int) -> Bool {
 // Whether the toe climbs past the signal n/d, and the power part then starts below it.
 pub spec fn falls_over(curve: Curve, n: Int, d: Int) -> Bool {
   is_below_top_of_toe(curve, n, d) and power_starts_below(curve, n, d)
+}
+
+// Whether n/d is a signal above 0 that the curve never falls back over.
+pub spec fn rises_through(curve: Curve, n: Int, d: Int) -> Bool {
+  curve.has_no_falling_part()
+    and curve.toe_end.numerator >= 0
+    and n > 0
+    and d > 0
+    and not falls_over(curve, n, d)
 }
 
 // Whether the power part starts more than 1 / steps below the top of the toe.

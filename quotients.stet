@@ -7,6 +7,7 @@ import ./alphas
 import ./buckets { Buckets }
 import ./curve { Curve }
 import ./exact { Light, white_bits }
+import ./levels { are_exact, rises_through_all }
 import ./pixel { Pixel }
 import ./ruler { Ruler }
 import ./search { first_passing }
@@ -23,6 +24,8 @@ pub type Quotients {
 // Takes the bits of each level's first float.
 pub fn Quotients.new(curve: Curve, starts: [u32]) -> Quotients {
   proved require every level in 1..starts.size { starts[level - 1] < starts[level] }
+  proved require are_exact(starts, curve, starts.size - 1),
+    rises_through_all(curve, starts.size - 1)
 
   max_level = starts.size - 1
   ruler = Ruler(curve, 2 * max_level)

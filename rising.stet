@@ -6,7 +6,7 @@ import ./curve { Curve }
 import ./exact { Bits, Light, white_bits }
 import ./meaning {
   exact_goal, exact_weight, falls_over, has_reached, is_at_least, is_boundary, is_on_toe,
-  power_is_at_least,
+  power_is_at_least, quotient_is_at_least, rises_through,
 }
 
 // A float at which the curve has just reached a signal divides all the floats in two, unless the
@@ -45,6 +45,28 @@ pub proof fn stays_reached_halfway(curve: Curve, low: Bits, high: Bits, n: Int, 
 
   floats_rise(low, high)
   stays_reached(curve, Light.halfway_after(low), Light.halfway_after(high), n, d)
+}
+
+// A curve that's at a signal by the light a/b is there at a brighter x/y too.
+pub proof fn quotients_rise(curve: Curve, a: Int, b: Int, x: Int, y: Int, n: Int, d: Int) {
+  require rises_through(curve, n, d), a >= 0, b > 0, y > 0, a * y <= x * b
+
+  claim if quotient_is_at_least(curve, a, b, n, d) { quotient_is_at_least(curve, x, y, n, d) }
+
+  (slope, end) = (curve.toe_slope, curve.toe_end)
+  if end.denominator * a >= end.numerator * b {
+    power_part_rises(curve, a, b, x, y, n, d)
+  } else if end.denominator * x >= end.numerator * y {
+    toe_ends_higher(
+      slope.numerator * d,
+      n * slope.denominator,
+      a,
+      b,
+      end.numerator,
+      end.denominator,
+    )
+    power_part_rises(curve, end.numerator, end.denominator, x, y, n, d)
+  }
 }
 
 // This checks meaning.stet's whole powers against the curve's own formula. At the light (u/v)^q,
@@ -116,7 +138,7 @@ proof fn stays_reached(curve: Curve, dark: Light, bright: Light, n: Int, d: Int)
 }
 
 // The power part is at least as high at the light x/y as at a darker a/b.
-proof fn power_part_rises(curve: Curve, a: Int, b: Int, x: Int, y: Int, n: Int, d: Int) {
+pub proof fn power_part_rises(curve: Curve, a: Int, b: Int, x: Int, y: Int, n: Int, d: Int) {
   require curve.has_no_falling_part(), d > 0, a >= 0, b > 0, y > 0, a * y <= x * b
 
   claim if power_is_at_least(curve, a, b, n, d) { power_is_at_least(curve, x, y, n, d) }
@@ -133,7 +155,7 @@ proof fn toe_ends_higher(weight: Int, goal: Int, a: Int, b: Int, x: Int, y: Int)
 }
 
 // A curve that has reached a signal is still there, unless it falls over it.
-proof fn reached_is_at_least(curve: Curve, light: Light, n: Int, d: Int) {
+pub proof fn reached_is_at_least(curve: Curve, light: Light, n: Int, d: Int) {
   require curve.has_no_falling_part(), curve.toe_end.numerator >= 0
   require n > 0, d > 0, not falls_over(curve, n, d)
 

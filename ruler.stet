@@ -2,8 +2,11 @@
 import big { Integer }
 import ./curve { Curve }
 import ./exact { Bits, Light, Monomial, Power, white_bits }
-import ./meaning { exact_goal, exact_weight, has_reached, is_below_top_of_toe }
+import ./meaning {
+  exact_goal, exact_weight, has_reached, is_below_top_of_toe, quotient_is_at_least, rises_through,
+}
 import ./ratio { Ratio }
+import ./rising { power_part_rises }
 import ./search { first_passing }
 
 // To place a mark more finely, the gap between two floats is cut into 2^slice_bits slices.
@@ -69,33 +72,50 @@ pub fn Ruler.nearest_float_to(self, mark: Size, low: Bits, high: Bits) -> Bits {
   first_passing(low, high, @guess(mark), bits => target.is_reached(Light.halfway_after(bits)))
 }
 
-// Takes the first float at which the curve has reached a mark, and returns the start of the slice
-// below it in which the curve gets there.
-pub fn Ruler.last_slice_before(self, mark: Size, first: Bits) -> Light {
-  require first > 0
+// Returns the first of the slices after a float by whose end the curve has reached a mark, or else
+// the last. They're counted from 1.
+pub fn Ruler.first_slice_at(self, mark: Size, bits: Bits) -> Bits {
+  claim 1 <= result <= 1 << slice_bits
+  claim result == 1 << slice_bits or has_reached(@curve, slice_end(bits, result), mark, @steps)
+  claim result == 1 or not has_reached(@curve, slice_end(bits, result - 1), mark, @steps)
 
   target = @target(mark)
-  start = slice_after(first - 1, 0)
+  start = slice_end(bits, 0)
   guess = (@estimate(mark).ldexp(start.shift) - F64(start.mantissa)).to_int_clamped()
-  reached = first_passing(
-    1,
-    1 << slice_bits,
-    guess,
-    slices => target.is_reached(slice_after(first - 1, slices)),
-  )
-  slice_after(first - 1, reached - 1)
+  first_passing(1, 1 << slice_bits, guess, slice => target.is_reached(slice_end(bits, slice)))
 }
 
-fn slice_after(bits: Bits, slices: Bits) -> Light {
+// Returns the light that's this many slices after a float.
+pub fn slice_end(bits: Bits, slices: Bits) -> Light {
   float = Light.of_float(bits)
   Light { mantissa: (float.mantissa << slice_bits) + slices, shift: float.shift + slice_bits }
 }
 
 // Returns true if the curve has reached a mark at the light ratio / 2^shift.
 pub fn Ruler.is_reached_at(self, mark: Size, ratio: Ratio, shift: u8) -> Bool {
+  claim if rises_through(@curve, mark, @steps) {
+    result
+      == quotient_is_at_least(@curve, ratio.top, ratio.bottom * big.power(2, shift), mark, @steps)
+  }
+
   (top, bottom) = (Integer.from_int(ratio.top), Integer.from_int(ratio.bottom).shl(shift))
   if not @past_toe.reaches_at_quotient(@toe_end, top, bottom) {
     return @on_toe.reaches_at_quotient(@toe_goal(mark), top, bottom)
+  }
+
+  spec end = @curve.toe_end
+  prove if rises_through(@curve, mark, @steps) and @toe_passes(mark) {
+    meaning.power_is_at_least(@curve, top.value(), bottom.value(), mark, @steps)
+  } by {
+    power_part_rises(
+      @curve,
+      end.numerator,
+      end.denominator,
+      top.value(),
+      bottom.value(),
+      mark,
+      @steps,
+    )
   }
 
   @toe_passes(mark) or @on_power.reaches_at_quotient(@goal(mark), top, bottom)
