@@ -5,6 +5,7 @@ import ./floats { counted, floats_round_closely, one, value }
 import ./levels { MaxLevel }
 import ./meaning { clamped }
 import ./pixel { Pixel }
+import ./search { first_passing }
 
 // This is 2^-17, which is below half a level of any table.
 const faint_bits = (127 - 17) << 23
@@ -42,6 +43,29 @@ inline fn rounded(mantissa: u32, shift: u32, max_level: MaxLevel) -> u32 {
 // Returns the float that's nearest to level / max_level. Both are exact as floats, so only the
 // division rounds.
 pub inline fn decode(level: u16, max_level: MaxLevel) -> F32 { F32(level) / F32(u16(max_level)) }
+
+// Returns the first alpha whose level isn't 0.
+pub fn least_visible(max_level: MaxLevel) -> F32 {
+  claim every alpha: F32 { (alpha >= result) == (encode(alpha, max_level) > 0) }
+
+  first = first_passing(
+    0,
+    white_bits,
+    faint_bits,
+    bits => encode(F32.from_bits(u32(bits)), max_level) > 0,
+  )
+  least = F32.from_bits(u32(first))
+  prove first > 0 and encode(least, max_level) > 0
+  prove every alpha: F32 { (alpha >= least) == (encode(alpha, max_level) > 0) } by {
+    if alpha >= least {
+      levels_rise(least, alpha, max_level)
+    } else {
+      levels_rise(alpha, F32.from_bits(u32(first - 1)), max_level)
+    }
+  }
+
+  least
+}
 
 pub proof fn encode_is_exact(alpha: F32, max_level: MaxLevel) {
   claim rounds_to(alpha, max_level, encode(alpha, max_level))

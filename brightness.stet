@@ -15,9 +15,10 @@ import ./alphas
 import ./buckets { Buckets }
 import ./curve as curves
 import ./exact { white_bits }
+import ./floats { counted, floats_round_closely }
 import ./fraction
 import ./levels as placing
-import ./meaning { clamped, falls_at_joint, is_nearest, rounds_to }
+import ./meaning { clamped, falls_at_joint, is_nearest, quotient_rounds_to, rounds_to }
 import ./palette { Palette, prefetch_start }
 import ./pixel as pixels
 import ./quotients { Quotients }

@@ -49,7 +49,8 @@ pub type Buckets {
   crowd_end: u32,
   // Whether the layout is uniform and no bucket is crowded, as is usual up to 10 bits.
   is_simple: Bool,
-  margin: Margin,
+  // How many floats ahead `sure_level` has to see a boundary.
+  pub readonly margin: Margin,
 }
   where 1 <= entries.size <= white_bits
     and entries.all(entry => entry <= Int(max_level) * one_level)
@@ -60,11 +61,12 @@ pub type Buckets {
   claim @kept_starts == @starts or (@kept_starts.is_empty() and @crowd_end == 0)
   claim if @is_simple { @layout.is_uniform and @crowd_end == 0 }
   claim every bits in Int(@layout.origin)..white_bits + 1 {
-    is_served(bits, @layout, @entries, @starts, @crowd_start, @crowd_end)
+    is_served(bits, @layout, @entries, @starts, @crowd_start, @crowd_end, @margin)
   }
 
   // The first entry also serves for darker light, and the last for brighter.
-  claim @layout.origin == 0 or (@entries[0] == 0 and is_in_level(@starts, @layout.origin, 0))
+  claim @layout.origin == 0
+    or (@entries[0] == 0 and is_in_level(@starts, @layout.origin + @margin, 0))
   claim @layout.number(white_bits) == @entries.size - 1
   claim @entries[@entries.size - 1] == @max_level * one_level
 
@@ -75,7 +77,8 @@ pub spec fn is_in_level(starts: [u32], bits: Int, level: Int) -> Bool {
     and (level == starts.size - 1 or bits < starts[level + 1])
 }
 
-// Whether a float's entry gives its level. Among the crowded buckets, it may give a lower one.
+// Whether a float's entry gives its level, and is about to carry if the next one is within the
+// margin. Among the crowded buckets, it may give a lower one.
 spec fn is_served(
   bits: Int,
   layout: Layout,
@@ -83,10 +86,13 @@ spec fn is_served(
   starts: [u32],
   crowd_start: Int,
   crowd_end: Int,
+  margin: Int,
 ) -> Bool {
   entry = entries.get(layout.number(bits)) else return false
-  level = (entry + bits % one_level) / one_level
-  is_in_level(starts, bits, level)
+  sum = entry + bits % one_level
+  level = sum / one_level
+  sees_ahead = sum % one_level >= one_level - margin or is_in_level(starts, bits + margin, level)
+  (is_in_level(starts, bits, level) and sees_ahead)
     or (crowd_start <= bits < crowd_end and 0 <= level < starts.size and starts[level] <= bits)
 }
 
@@ -95,7 +101,7 @@ pub fn Buckets.new(starts: [u32], margin: Margin = 0) -> Buckets {
   require 2 <= starts.size <= 0x1_0000, starts[0] == 0, starts[starts.size - 1] <= white_bits
   proved require every level in 1..starts.size { starts[level - 1] < starts[level] }
 
-  claim result.starts == starts and result.max_level == starts.size - 1
+  claim result.starts == starts and result.max_level == starts.size - 1 and result.margin == margin
   claim never panics
 
   // This takes an induction, which the loop's proof would otherwise have to repeat.
@@ -113,7 +119,7 @@ pub fn Buckets.new(starts: [u32], margin: Margin = 0) -> Buckets {
     invariant 0 <= level < starts.size and starts[level] <= first
     invariant 0 <= crowd_start <= crowd_end <= first
     invariant every bits in Int(layout.origin)..first {
-      is_served(bits, layout, entries, starts, crowd_start, crowd_end)
+      is_served(bits, layout, entries, starts, crowd_start, crowd_end, margin)
     }
 
     invariant layout.origin == 0 or first == layout.origin or entries.first() == 0
@@ -173,7 +179,7 @@ pub inline fn Buckets.level(self, light: F32) -> u16 {
   black = F32.from_bits(@layout.origin)
   raised = if light > black { light } else { black }
   bits = (if raised < 1.0 { raised } else { F32(1.0) }).bits()
-  prove is_served(bits, @layout, @entries, @starts, @crowd_start, @crowd_end)
+  prove is_served(bits, @layout, @entries, @starts, @crowd_start, @crowd_end, @margin)
   low = bits % one_level
   if @is_simple {
     return u16(correct(@entries[@layout.uniform_bucket(bits)], low))

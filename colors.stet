@@ -2,9 +2,35 @@
 
 part of buckets
 
+// Divides a color by its alpha, in floats. It's black if the alpha is below `least_alpha`.
+pub inline fn estimate(color: F32, alpha: F32, least_alpha: F32) -> F32 {
+  quotient = color / (if alpha < 1.0 { alpha } else { F32(1.0) })
+  if alpha >= least_alpha { quotient } else { 0.0 }
+}
+
+spec fn estimates_of(pixel: Pixel, lights: [F32], least_alpha: F32) -> [F32] {
+  opaque
+
+  require lights.size % pixel.size == 0
+
+  claim result.size == lights.size
+  claim every i, color in lights {
+    identical(result[i], estimate(color, lights[pixel.alpha_of(i)], least_alpha))
+  }
+
+  range_list(0, lights.size).map(i => estimate(lights[i], lights[pixel.alpha_of(i)], least_alpha))
+}
+
 // Returns the level of a float, if the `margin` floats after it are sure to have that level too.
 pub inline fn Buckets.sure_level(self, light: F32) -> u32? {
+  claim if result is some(level) { level <= @max_level }
+  claim if result is some(level) {
+    is_in_level(@starts, clamped(light), level)
+      and is_in_level(@starts, clamped(light) + @margin, level)
+  }
+
   bits = bits_of(light)
+  proof @layout.ends_are_in_order(bits)
   sum = @entries[@layout.zoned_bucket(bits).clamp(0, i32(@entries.size - 1))] + bits % one_level
   if @crowd_end > 0 or @is_about_to_carry(sum) { none } else { sum / one_level }
 }
@@ -13,7 +39,21 @@ inline fn Buckets.is_about_to_carry(self, sum: u32) -> Bool {
   sum % one_level >= one_level - @margin
 }
 
-// Gives each color in a row the sure level of `estimate(color, alpha)`, or else the level that
+// A float's entry plus its low bits.
+spec fn Buckets.sum(self, light: F32) -> u32 {
+  u32(@entries[@row_bucket(light)] + bits_of(light) % one_level)
+}
+
+// The sure level of an estimate, or else the one that was settled.
+pub spec fn Buckets.color_level(self, light: F32, settled: u32) -> u32 {
+  opaque
+
+  claim result == (@sure_level(light) else settled)
+
+  if @crowd_end > 0 or @is_about_to_carry(@sum(light)) { settled } else { @sum(light) / one_level }
+}
+
+// Gives each color in a row the sure level of its estimate, or else the level that
 // `settle(color, alpha)` returns. The alphas' places are left for the caller to fill.
 pub inline fn Buckets.fill_colors<T: Plain>(
   self,
@@ -21,28 +61,31 @@ pub inline fn Buckets.fill_colors<T: Plain>(
   lights: [F32],
   edit levels: [T],
   narrow: pure fn(u32) -> T,
-  estimate: pure fn(F32, F32) -> F32,
+  least_alpha: F32,
   settle: pure fn(F32, F32) -> u32,
 ) {
   require levels.size == lights.size, lights.size % pixel.size == 0
+
+  claim every i, color in lights {
+    alpha = lights[pixel.alpha_of(i)]
+    pixel.is_alpha(i)
+      or identical(
+        levels[i],
+        narrow(@color_level(estimate(color, alpha, least_alpha), settle(color, alpha))),
+      )
+  }
 
   if lights.size < block_size or @crowd_end > 0 {
     for i, color in lights {
       if pixel.is_alpha(i) { continue }
       alpha = lights[pixel.alpha_of(i)]
-      levels[i] = narrow(@sure_level(estimate(color, alpha)) else settle(color, alpha))
+      levels[i] = narrow(@sure_level(estimate(color, alpha, least_alpha)) else settle(color, alpha))
     }
-
-    return
+  } else if @layout.is_uniform {
+    @fill_color_blocks(pixel, lights, edit levels, narrow, least_alpha, settle, is_uniform: true)
+  } else {
+    @fill_color_blocks(pixel, lights, edit levels, narrow, least_alpha, settle, is_uniform: false)
   }
-
-  pixel.specialize(fixed => {
-    if @layout.is_uniform {
-      @fill_color_blocks(fixed, lights, edit levels, narrow, estimate, settle, is_uniform: true)
-    } else {
-      @fill_color_blocks(fixed, lights, edit levels, narrow, estimate, settle, is_uniform: false)
-    }
-  })
 }
 
 // This goes through a row as `fill_blocks` does.
@@ -52,58 +95,155 @@ inline fn Buckets.fill_color_blocks<T: Plain>(
   lights: [F32],
   edit levels: [T],
   narrow: pure fn(u32) -> T,
-  estimate: pure fn(F32, F32) -> F32,
+  least_alpha: F32,
   settle: pure fn(F32, F32) -> u32,
   is_uniform: Bool,
 ) {
   require levels.size == lights.size, lights.size >= block_size
 
+  proved require lights.size % pixel.size == 0, @crowd_end == 0
   proved require if is_uniform { @layout.is_uniform }
 
+  claim every i, color in lights {
+    alpha = lights[pixel.alpha_of(i)]
+    pixel.is_alpha(i)
+      or identical(
+        levels[i],
+        narrow(@color_level(estimate(color, alpha, least_alpha), settle(color, alpha))),
+      )
+  }
+
+  spec estimates = estimates_of(pixel, lights, least_alpha)
   var ring = Ring {}
-  @find_buckets(estimate_block(pixel, lights, 0, estimate), 0, edit ring, is_uniform)
-  @find_buckets(
-    estimate_block(pixel, lights, block_size, estimate),
-    block_size,
-    edit ring,
-    is_uniform,
-  )
+  @find_color_buckets(pixel, lights, 0, edit ring, least_alpha, is_uniform)
+  @find_color_buckets(pixel, lights, block_size, edit ring, least_alpha, is_uniform)
   for block in 0..lights.size by block_size {
-    ahead = block + lead
-    @find_buckets(estimate_block(pixel, lights, ahead, estimate), ahead, edit ring, is_uniform)
-    (at, slot) = (min(block, lights.size - block_size), slot_of(block))
+    invariant @is_waiting(estimates, block, ring)
+      and @is_waiting(estimates, block + block_size, ring)
+    invariant every i in 0..min(block, lights.size) {
+      settled = settle(lights[i], lights[pixel.alpha_of(i)])
+      pixel.is_alpha(i) or identical(levels[i], narrow(@color_level(estimates[i], settled)))
+    }
+
+    @find_color_buckets(pixel, lights, block + lead, edit ring, least_alpha, is_uniform)
+    at = min(block, lights.size - block_size)
     lights.prefetch(at + prefetch_distance)
-    var sums = [u32(0); block_size]
-    for k in 0..block_size {
-      sums[k] = if pixel.is_alpha(k) { 0 } else { @entries[ring.buckets[slot + k]] }
-    }
-
-    for k in 0..block_size { sums[k] += ring.lows[slot + k] }
-    for k in 0..block_size { levels[at + k] = narrow(sums[k] / one_level) }
-
-    var unsure = u64(masks.bitmask_x16(k => @is_about_to_carry(sums[k])))
-    while unsure != 0 {
-      i = at + masks.first_set_bit(unsure)
-      levels[i] = narrow(settle(lights[i], lights[pixel.alpha_of(i)]))
-      unsure = masks.clear_first_set_bit(unsure)
-    }
+    sums = @sum_colors(pixel, ring, block, proof_only(estimates))
+    @store_colors(sums, at, edit levels, narrow, i => settle(lights[i], lights[pixel.alpha_of(i)]))
   }
 }
 
-inline fn estimate_block(
+inline fn Buckets.find_color_buckets(
+  self,
   pixel: Pixel,
   lights: [F32],
   block: Size,
-  estimate: pure fn(F32, F32) -> F32,
-) -> [F32; block_size] {
+  edit ring: Ring,
+  least_alpha: F32,
+  is_uniform: Bool,
+) {
   require lights.size >= block_size
+  proved require lights.size % pixel.size == 0, block % block_size == 0
+  proved require ring.buckets.all(bucket => bucket < @entries.size)
+  proved require if is_uniform { @layout.is_uniform }
+
+  spec row = estimates_of(pixel, lights, least_alpha)
+
+  claim @is_waiting(row, block, ring)
+  claim every i in 0..ring_size {
+    slot_of(block) <= i < slot_of(block) + block_size
+      or (ring.buckets[i] == (old ring).buckets[i] and ring.lows[i] == (old ring).lows[i])
+  }
 
   at = min(block, lights.size - block_size)
-  var colors = [F32(0.0); block_size]
-  var alphas = [F32(0.0); block_size]
+  var colors = [F32(0.0); block_size], alphas = [F32(0.0); block_size]
   var estimates = [F32(0.0); block_size]
   for k in 0..block_size { colors[k] = lights[at + k] }
   for k in 0..block_size { alphas[k] = colors[pixel.alpha_of(k)] }
-  for k in 0..block_size { estimates[k] = estimate(colors[k], alphas[k]) }
-  estimates
+  for k in 0..block_size { estimates[k] = estimate(colors[k], alphas[k], least_alpha) }
+
+  // A block starts on a pixel, even if it's the last and overlaps the one before.
+  prove every k in 0..block_size { pixel.alpha_of(at + k) == at + pixel.alpha_of(k) }
+  prove every k in 0..block_size { identical(estimates[k], row[at + k]) }
+  @find_buckets(estimates, block, edit ring, is_uniform)
+  proof @waits_for_row(estimates, row, block, ring)
+}
+
+proof fn Buckets.waits_for_row(self, lights: [F32], row: [F32], block: Size, ring: Ring) {
+  require lights.size == block_size, row.size >= block_size, @is_waiting(lights, block, ring)
+  require every k in 0..block_size {
+    identical(lights[k], row[min(block, row.size - block_size) + k])
+  }
+
+  claim @is_waiting(row, block, ring)
+}
+
+// Adds up the entries and the low bits of a block that's waiting. Its alphas' entries aren't
+// loaded.
+inline fn Buckets.sum_colors(
+  self,
+  pixel: Pixel,
+  ring: Ring,
+  block: Size,
+  row: ProofOnly<List<F32>>,
+) -> [u32; block_size] {
+  proved require block_size <= row.size <= 1 << 56,
+    row.size % pixel.size == 0,
+    block % block_size == 0
+  proved require @is_waiting(row, block, ring), ring.buckets.all(bucket => bucket < @entries.size)
+
+  spec at = min(block, row.size - block_size)
+
+  claim every i in at..at + block_size { pixel.is_alpha(i) or result[i - at] == @sum(row[i]) }
+  claim result.all(sum => sum / one_level <= @max_level)
+
+  slot = slot_of(block)
+  var entries = [u32(0); block_size], sums = [u32(0); block_size]
+  for k in 0..block_size {
+    invariant entries.all(entry => entry <= Int(@max_level) * one_level)
+
+    entries[k] = if pixel.is_alpha(k) { 0 } else { @entries[ring.buckets[slot + k]] }
+  }
+
+  for k in 0..block_size { sums[k] = entries[k] + ring.lows[slot + k] }
+  prove slot == block % ring_size / block_size * block_size
+  prove every k in 0..block_size { pixel.is_alpha(k) or sums[k] == @sum(row[at + k]) }
+  prove every i in at..at + block_size { pixel.is_alpha(i) == pixel.is_alpha(i - at) }
+  sums
+}
+
+// Stores the levels of a block's sums at this place in a row, and then settles any that are unsure.
+inline fn Buckets.store_colors<T: Plain>(
+  self,
+  sums: [u32; block_size],
+  at: Size,
+  edit levels: [T],
+  narrow: pure fn(u32) -> T,
+  settle: pure fn(Size) -> u32,
+) {
+  proved require at + block_size <= levels.size, sums.all(sum => sum / one_level <= @max_level)
+
+  claim every i in 0..at { identical(levels[i], (old levels)[i]) }
+  claim every i in at..at + block_size {
+    sum = sums[i - at]
+    identical(levels[i], narrow(if @is_about_to_carry(sum) { settle(i) } else { sum / one_level }))
+  }
+
+  for k in 0..block_size { levels[at + k] = narrow(sums[k] / one_level) }
+  var unsure = u64(masks.bitmask_x16(k => @is_about_to_carry(sums[k])))
+  while unsure != 0 {
+    invariant every k in block_size..64 { not has_bit(unsure, k) }
+    invariant every i in 0..at { identical(levels[i], (old levels)[i]) }
+    invariant every k, sum in sums { @is_about_to_carry(sum) or not has_bit(unsure, k) }
+    invariant every k, sum in sums {
+      is_settled = @is_about_to_carry(sum) and not has_bit(unsure, k)
+      identical(levels[at + k], narrow(if is_settled { settle(at + k) } else { sum / one_level }))
+    }
+
+    decreases unsure
+
+    i = at + masks.first_set_bit(unsure)
+    levels[i] = narrow(settle(i))
+    unsure = masks.clear_first_set_bit(unsure)
+  }
 }

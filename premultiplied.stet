@@ -25,18 +25,31 @@ pub type Premultiplied {
   // Any levels that are fragile are in this range, which is usually empty.
   fragile_start: Size,
   fragile_end: Size,
-}
+} where quotients.max_level == table.max_level
+  claim @quotients.curve == @table.curve
 
 // Places each of a table's boundaries again, more finely, so build one once and keep it. Every
 // level above 0 needs at least three floats, and none below 2^-108. It fails with the lowest that
 // doesn't have them.
 pub fn Premultiplied.new(take table: Table) -> Premultiplied fails NarrowLevel {
-  starts = List.filled_by(table.max_level + 1, level => table.start(u16(level)))
-  for level in 1..=table.max_level {
-    if starts[level] < least_start
-        or end_of(starts, level) - starts[level] < least_floats_in_level {
-      fail NarrowLevel { level: u16(level) }
+  spec boundaries = (old table).buckets.starts
+
+  claim if succeeds { identical(result.table, old table) }
+  claim fails == any level in 1..boundaries.size { is_narrow(boundaries, level) }
+  claim if fails error {
+    0 < error.level < boundaries.size and every level in 1..=Int(error.level) {
+      is_narrow(boundaries, level) == (level == error.level)
     }
+  }
+
+  claim terminates
+
+  starts = List.filled_by(table.max_level + 1, level => table.start(u16(level)))
+  prove starts == boundaries
+  for level in 1..starts.size {
+    invariant every lower in 1..level { not is_narrow(starts, lower) }
+
+    if is_narrow(starts, level) { fail NarrowLevel { level: u16(level) } }
   }
 
   quotients = Quotients(table.curve, starts)
@@ -51,6 +64,12 @@ pub fn Premultiplied.new(take table: Table) -> Premultiplied fails NarrowLevel {
   Premultiplied { table, quotients, fragile_start, fragile_end }
 }
 
+fn is_narrow(starts: [u32], level: Size) -> Bool {
+  require level < starts.size
+
+  starts[level] < least_start or end_of(starts, level) - starts[level] < least_floats_in_level
+}
+
 // Returns true if rounding the product of a level's light and an alpha might take it out of that
 // level. That moves its quotient by two floats at most, or not at all if it's black or white.
 fn is_fragile(starts: [u32], level: Size, light: u32) -> Bool {
@@ -63,10 +82,41 @@ fn is_fragile(starts: [u32], level: Size, light: u32) -> Bool {
 // Returns the bits of the first float after a level.
 fn end_of(starts: [u32], level: Size) -> Int { starts.get(level + 1) else (white_bits + 1) }
 
+// The level that a row gives a color, wherever it is.
+pub spec fn Premultiplied.color_level(self, color: F32, alpha: F32) -> Int {
+  @quotients.level(color, alpha)
+}
+
+pub proof fn Premultiplied.color_level_is_exact(self, color: F32, alpha: F32) {
+  require floats_round_closely()
+
+  level = @color_level(color, alpha)
+
+  claim if @table.straight_level(alpha, is_alpha: true) == 0 {
+    level == 0
+  } else {
+    quotient_rounds_to(@table.curve, @table.max_level, counted(color), counted(alpha), level)
+  }
+
+  if alphas.encode(alpha, @table.max_level) > 0 { @quotients.level_is_exact(color, alpha) }
+}
+
 // Gives each color the level of its exact quotient by its float alpha. Alpha is encoded as in a
 // straight row, and if its level is 0 then so are its colors'.
 pub simd fn Premultiplied.encode_row(self, pixel: Pixel, lights: [F32], edit levels: [u16]) {
   require levels.size == lights.size, lights.size % pixel.size == 0
+
+  claim never allocates
+  claim never panics
+  claim terminates
+  claim every i, light in lights {
+    levels[i]
+      == if pixel.is_alpha(i) {
+        @table.straight_level(light, is_alpha: true)
+      } else {
+        @color_level(light, lights[pixel.alpha_of(i)])
+      }
+  }
 
   @quotients.fill(pixel, lights, edit levels, level => u16(level))
   alphas.encode_row(pixel, @table.max_level, lights, edit levels, level => u16(level))
@@ -75,6 +125,18 @@ pub simd fn Premultiplied.encode_row(self, pixel: Pixel, lights: [F32], edit lev
 // The same as `encode_row`, for a table whose levels fit in a byte.
 pub simd fn Premultiplied.encode_bytes(self, pixel: Pixel, lights: [F32], edit levels: [u8]) {
   require levels.size == lights.size, lights.size % pixel.size == 0, @table.max_level <= 255
+
+  claim never allocates
+  claim never panics
+  claim terminates
+  claim every i, light in lights {
+    levels[i]
+      == if pixel.is_alpha(i) {
+        @table.straight_level(light, is_alpha: true)
+      } else {
+        @color_level(light, lights[pixel.alpha_of(i)])
+      }
+  }
 
   @quotients.fill(pixel, lights, edit levels, level => u8(level))
   alphas.encode_row(pixel, @table.max_level, lights, edit levels, level => u8(level))

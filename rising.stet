@@ -4,6 +4,7 @@ import big { power }
 import ./bounds { exponents_multiply, power_grows }
 import ./curve { Curve }
 import ./exact { Bits, Light, white_bits }
+import ./floats { one, value, value_is_fraction }
 import ./meaning {
   exact_goal, exact_weight, falls_over, has_reached, is_at_least, is_boundary, is_on_toe,
   power_is_at_least, quotient_is_at_least, rises_through,
@@ -66,6 +67,41 @@ pub proof fn quotients_rise(curve: Curve, a: Int, b: Int, x: Int, y: Int, n: Int
       end.denominator,
     )
     power_part_rises(curve, end.numerator, end.denominator, x, y, n, d)
+  }
+}
+
+// A quotient that's beyond a float is on the same side of a boundary as the float is.
+pub proof fn float_decides(
+  curve: Curve,
+  first: Int,
+  bits: Bits,
+  top: Int,
+  bottom: Int,
+  n: Int,
+  d: Int,
+) {
+  require rises_through(curve, n, d), is_boundary(first, curve, n, d), top >= 0, bottom > 0
+
+  is_there = quotient_is_at_least(curve, top, bottom, n, d)
+
+  claim if bits >= first and top * one() >= value(bits) * bottom { is_there }
+  claim if bits < first and top * one() <= value(bits) * bottom { not is_there }
+
+  light = Light.of_float(bits)
+  unit = power(2, light.shift)
+  prove quotient_is_at_least(curve, light.mantissa, unit, n, d) == (bits >= first) by {
+    prove is_at_least(curve, light, n, d) == (bits >= first)
+  }
+
+  value_is_fraction(bits)
+  prove (top * unit - light.mantissa * bottom) * one()
+    == (top * one() - value(bits) * bottom) * unit
+  if top * one() >= value(bits) * bottom {
+    quotients_rise(curve, light.mantissa, unit, top, bottom, n, d)
+  }
+
+  if top * one() <= value(bits) * bottom {
+    quotients_rise(curve, top, bottom, light.mantissa, unit, n, d)
   }
 }
 
