@@ -8,7 +8,7 @@ import ./pixel { Pixel }
 import ./search { first_passing }
 
 // This is 2^-17, which is below half a level of any table.
-const faint_bits = (127 - 17) << 23
+pub const faint_bits = (127 - 17) << 23
 
 // Whether alpha times the highest level is within half of this level. A tie goes up.
 pub spec fn rounds_to(alpha: F32, max_level: Int, level: Int) -> Bool {
@@ -186,8 +186,21 @@ pub inline fn multiply_row<T: Plain>(
 ) {
   require lights.size == levels.size
 
+  proved require levels.size % pixel.size == 0
+
+  claim every i in 0..levels.size {
+    alpha = decode(widen(levels[pixel.alpha_of(i)]), max_level)
+    identical(lights[i], if pixel.is_alpha(i) { alpha } else { (old lights)[i] * alpha })
+  }
+
   pixel.specialize(fixed => {
     for n in 0..levels.size / fixed.size {
+      invariant every i in n * fixed.size..levels.size { identical(lights[i], (old lights)[i]) }
+      invariant every i in 0..n * fixed.size {
+        own = decode(widen(levels[fixed.alpha_of(i)]), max_level)
+        identical(lights[i], if fixed.is_alpha(i) { own } else { (old lights)[i] * own })
+      }
+
       at = n * fixed.size + fixed.size - 1
       alpha = decode(widen(levels[at]), max_level)
       for k in 0..fixed.size - 1 { lights[n * fixed.size + k] *= alpha }

@@ -9,19 +9,20 @@
 
 pub module
 
-part premultiplied, straight
+part premultiplied, products, straight
 
 import ./alphas
 import ./buckets { Buckets }
 import ./curve as curves
-import ./exact { white_bits }
-import ./floats { counted, floats_round_closely }
+import ./exact { Bits, least_normal_bits, white_bits }
+import ./floats { counted, floats_round_closely, one, value }
 import ./fraction
 import ./levels as placing
 import ./meaning { clamped, falls_at_joint, is_nearest, quotient_rounds_to, rounds_to }
 import ./palette { Palette, prefetch_start }
 import ./pixel as pixels
 import ./quotients { Quotients }
+import ./rising { float_decides, quotients_rise }
 import ./search { first_passing }
 
 // A straight toe and then a power, such as `Curve.srgb()`. Its numbers are exact Fractions.

@@ -10,6 +10,9 @@ import ./long_bounds { LongBounds }
 // The bits of the F32 1.0.
 pub const white_bits = 0x3f80_0000
 
+// The bits of 2^-126. Below that, a float's mantissa has fewer than 24 bits.
+pub const least_normal_bits = 1 << 23
+
 // The bits of an F32 from 0 to 1. They're in the same order as the floats, and adding 1 gives the
 // next float.
 pub type Bits = Int where 0 <= it <= white_bits

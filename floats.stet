@@ -4,7 +4,7 @@
 // starts with `if floats_round_closely()`. IEEE 754 promises more than that, and floats.tests tries
 // it. None of this is compiled.
 import big { power }
-import ./exact { Bits, Light, white_bits }
+import ./exact { Bits, Light, least_normal_bits, white_bits }
 import ./meaning { clamped }
 
 // A float's exact value, as a multiple of the smallest float.
@@ -85,8 +85,36 @@ pub proof fn step_is_small(bits: Bits) {
   require bits < white_bits
 
   claim (value(bits + 1) - value(bits)) * (1 << 24) > value(bits)
-  claim if bits >= 1 << 23 { (value(bits + 1) - value(bits)) * (1 << 23) <= value(bits) }
+  claim if bits >= least_normal_bits { (value(bits + 1) - value(bits)) * (1 << 23) <= value(bits) }
 
   light = Light.of_float(bits)
   prove value(bits + 1) == (light.mantissa + 1) * power(2, 149 - light.shift)
+}
+
+// Moving a normal color up one float moves its quotient by alpha up by less than two.
+pub proof fn one_step_is_within_two(color: Bits, light: Bits, alpha: Bits) {
+  require least_normal_bits <= color < white_bits, light + 2 <= white_bits, alpha > 0
+
+  claim if value(color) * one() <= value(light) * value(alpha) {
+    value(color + 1) * one() < value(light + 2) * value(alpha)
+  }
+
+  prove value(color + 1) * (1 << 23) <= value(color) * ((1 << 23) + 1) by { step_is_small(color) }
+  prove value(light + 2) * (1 << 23) > value(light) * ((1 << 23) + 1) by {
+    step_is_small(light)
+    step_is_small(light + 1)
+  }
+}
+
+pub proof fn product_is_close(light: F32, alpha: F32) {
+  require floats_round_closely(), light.bits() <= white_bits, alpha.bits() <= white_bits
+
+  (product, exact) = ((light * alpha).bits(), value(light.bits()) * value(alpha.bits()))
+
+  claim product <= white_bits and (exact > 0 or product == 0)
+  claim if light.bits() == white_bits { product == alpha.bits() }
+  claim product == 0 or value(product - 1) * one() <= exact
+  claim product == white_bits or exact <= value(product + 1) * one()
+
+  prove multiplies_closely(light, alpha)
 }

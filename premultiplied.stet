@@ -27,6 +27,11 @@ pub type Premultiplied {
   fragile_end: Size,
 } where quotients.max_level == table.max_level
   claim @quotients.curve == @table.curve
+  claim every level in 1..=@table.max_level { not is_narrow(@table.buckets.starts, level) }
+  claim every level, light in @table.palette.lights {
+    @fragile_start <= level < @fragile_end
+      or not is_fragile(@table.buckets.starts, level, light.bits())
+  }
 
 // Places each of a table's boundaries again, more finely, so build one once and keep it. Every
 // level above 0 needs at least three floats, and none below 2^-108. It fails with the lowest that
@@ -55,6 +60,12 @@ pub fn Premultiplied.new(take table: Table) -> Premultiplied fails NarrowLevel {
   quotients = Quotients(table.curve, starts)
   var fragile_start: Size = 0, fragile_end: Size = 0
   for level, light in table.palette.lights {
+    invariant fragile_start <= fragile_end <= level
+    invariant every lower in 0..level {
+      fragile_start <= lower < fragile_end
+        or not is_fragile(starts, lower, table.palette.lights[lower].bits())
+    }
+
     if is_fragile(starts, level, light.bits()) {
       if fragile_end == 0 { fragile_start = level }
       fragile_end = level + 1
@@ -142,12 +153,65 @@ pub simd fn Premultiplied.encode_bytes(self, pixel: Pixel, lights: [F32], edit l
   alphas.encode_row(pixel, @table.max_level, lights, edit levels, level => u8(level))
 }
 
+// The float that a row gives a color, wherever it is.
+pub spec fn Premultiplied.color_light(self, level: u16, alpha_level: u16) -> F32 {
+  require level <= @table.max_level
+
+  product = @table.palette.lights[level] * alphas.decode(alpha_level, @table.max_level)
+  if @may_be_fragile(level) { @mended(product, level, alpha_level) } else { product }
+}
+
+pub proof fn Premultiplied.color_light_is_nearest(self, level: u16, alpha_level: u16) {
+  require floats_round_closely(), level <= @table.max_level, alpha_level <= @table.max_level
+
+  alpha = @table.straight_light(alpha_level, is_alpha: true)
+  (product, color) = (@table.palette.lights[level] * alpha, @color_light(level, alpha_level))
+
+  claim if alpha_level == 0 { color.bits() == 0 } else { @color_level(color, alpha) == level }
+  claim if alpha_level > 0 {
+    (Int(color.bits()) - product.bits()).abs() == Int(@color_level(product, alpha) != level)
+  }
+
+  alphas.level_comes_back(alpha_level, @table.max_level)
+  if alpha_level == 0 {
+    floats.product_is_close(@table.palette.lights[level], alpha)
+  } else if @color_level(product, alpha) > level {
+    @high_product_is_mended(level, alpha)
+    prove identical(color, F32.from_bits(u32(product.bits() - 1)))
+  } else if @color_level(product, alpha) < level {
+    @low_product_is_mended(level, alpha)
+    prove identical(color, F32.from_bits(u32(product.bits() + 1)))
+  }
+}
+
 // Gives each color the float product of its level's light and its decoded alpha. If that wouldn't
 // encode back to the level, it gets the nearest float that does. If any level is too high, it
 // writes nothing, and fails with the highest.
 pub simd fn Premultiplied.decode_row(self, pixel: Pixel, levels: [u16], edit lights: [F32])
     fails NoSuchLevel {
   require lights.size == levels.size, levels.size % pixel.size == 0
+
+  claim never allocates
+  claim never panics
+  claim terminates
+  claim fails == levels.any(level => level > @table.max_level)
+  claim if fails { identical(lights, old lights) }
+  claim if fails error {
+    error.level == levels.max() and error.max_level == @table.max_level
+  }
+
+  claim if succeeds {
+    every i, level in levels {
+      identical(
+        lights[i],
+        if pixel.is_alpha(i) {
+          @table.straight_light(level, is_alpha: true)
+        } else {
+          @color_light(level, levels[pixel.alpha_of(i)])
+        },
+      )
+    }
+  }
 
   @table.decode_row(levels, edit lights)
   @multiply(pixel, levels, edit lights, level => level)
@@ -157,6 +221,28 @@ pub simd fn Premultiplied.decode_row(self, pixel: Pixel, levels: [u16], edit lig
 pub simd fn Premultiplied.decode_bytes(self, pixel: Pixel, levels: [u8], edit lights: [F32])
     fails NoSuchLevel {
   require lights.size == levels.size, levels.size % pixel.size == 0
+
+  claim never allocates
+  claim never panics
+  claim terminates
+  claim fails == levels.any(level => level > @table.max_level)
+  claim if fails { identical(lights, old lights) }
+  claim if fails error {
+    error.level == levels.max() and error.max_level == @table.max_level
+  }
+
+  claim if succeeds {
+    every i, level in levels {
+      identical(
+        lights[i],
+        if pixel.is_alpha(i) {
+          @table.straight_light(level, is_alpha: true)
+        } else {
+          @color_light(level, levels[pixel.alpha_of(i)])
+        },
+      )
+    }
+  }
 
   @table.decode_bytes(levels, edit lights)
   @multiply(pixel, levels, edit lights, level => u16(level))
@@ -191,5 +277,5 @@ inline fn Premultiplied.may_be_fragile(self, level: u16) -> Bool {
 fn Premultiplied.mended(self, product: F32, level: u16, alpha_level: u16) -> F32 {
   found = @quotients.level(product, alphas.decode(alpha_level, @table.max_level))
   if found == level or alpha_level == 0 { return product }
-  F32.from_bits(if found < level { product.bits() + 1 } else { product.bits() - 1 })
+  product.nextafter(if found < level { 1.0 } else { 0.0 })
 }

@@ -1,8 +1,10 @@
 // The rules that take more than one call to state. They're proved for every Table, and use only
 // what a caller can see, so they don't depend on how meaning.stet describes a curve.
 import ./alphas
-import ./brightness { Table }
+import ./brightness { Premultiplied, Table }
+import ./exact { white_bits }
 import ./floats { floats_round_closely }
+import ./meaning { clamped }
 
 pub proof fn levels_survive_a_round_trip(table: Table, level: u16) {
   require level <= table.max_level
@@ -55,4 +57,55 @@ pub proof fn straight_samples_survive_a_round_trip(table: Table, level: u16, is_
 
   alphas.level_comes_back(level, table.max_level)
   levels_survive_a_round_trip(table, level)
+}
+
+pub proof fn premultiplied_colors_survive_a_round_trip(
+  prepared: Premultiplied,
+  level: u16,
+  alpha_level: u16,
+) {
+  require max(level, alpha_level) <= prepared.table.max_level, floats_round_closely()
+
+  color = prepared.color_light(level, alpha_level)
+  alpha = prepared.table.straight_light(alpha_level, is_alpha: true)
+
+  claim prepared.color_level(color, alpha) == if alpha_level == 0 { 0 } else { level }
+
+  prepared.color_light_is_nearest(level, alpha_level)
+  alphas.level_comes_back(alpha_level, prepared.table.max_level)
+}
+
+pub proof fn brighter_colors_are_never_lower(
+  prepared: Premultiplied,
+  dark: F32,
+  bright: F32,
+  alpha: F32,
+) {
+  require dark <= bright, floats_round_closely()
+
+  claim prepared.color_level(dark, alpha) <= prepared.color_level(bright, alpha)
+
+  prepared.levels_rise(dark, bright, alpha)
+}
+
+pub proof fn any_color_gets_a_level(prepared: Premultiplied, color: F32, alpha: F32) {
+  require prepared.table.straight_level(alpha, is_alpha: true) > 0, floats_round_closely()
+
+  level = prepared.color_level(color, alpha)
+
+  claim if color.is_nan() or color <= 0.0 { level == 0 }
+  claim if color >= alpha { level == prepared.table.max_level }
+
+  prepared.float_bounds_level(color, alpha, if color >= alpha { white_bits } else { 0 })
+  if color >= alpha { floats.values_rise(clamped(alpha), clamped(color)) }
+}
+
+pub proof fn opaque_colors_encode_as_plain_ones(prepared: Premultiplied, color: F32, alpha: F32) {
+  require alpha >= 1.0, floats_round_closely()
+
+  claim prepared.color_level(color, alpha) == prepared.table.encode(color)
+
+  prove floats.counted(alpha) == floats.one()
+
+  prepared.float_bounds_level(color, alpha, clamped(color))
 }

@@ -6,14 +6,14 @@
 import ./alphas
 import ./buckets { Buckets, estimate }
 import ./curve { Curve }
-import ./exact { Bits, Light, white_bits }
+import ./exact { Bits, Light, least_normal_bits, white_bits }
 import ./floats { counted, floats_round_closely }
 import ./levels { MaxLevel, are_exact, rises_through_all }
 import ./meaning { clamped, is_boundary, quotient_rounds_to }
 import ./pixel { Pixel }
 import ./rising { float_decides }
 import ./ruler { Ruler }
-import ./threshold { Threshold, least_normal_bits }
+import ./threshold { Threshold }
 
 pub type Quotients {
   pub readonly curve: ProofOnly<Curve>,

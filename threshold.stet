@@ -1,15 +1,12 @@
 // Places a boundary among the quotients of two floats, which lie far closer than floats do.
 import big { power }
 import ./curve { Curve }
-import ./exact { Bits, Light }
+import ./exact { Bits, Light, least_normal_bits }
 import ./floats { value }
 import ./meaning { is_boundary, quotient_is_at_least, rises_through }
 import ./ratio { Ratio, max_bottom }
 import ./rising { quotients_rise, reached_is_at_least }
 import ./ruler { Ruler, slice_bits, slice_end }
-
-// The bits of 2^-126. Below that, a float's mantissa has fewer than 24 bits.
-pub const least_normal_bits = 1 << 23
 
 // How many slices there are from one power of two to the next.
 const octave = 1 << (23 + slice_bits)
