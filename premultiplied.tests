@@ -234,3 +234,45 @@ test "so does one whose table has zones, crowded buckets or a fragile level" {
     }
   }
 }
+
+// Preparing isn't proved not to panic. An opaque color's quotient is itself.
+fn expect_sound_or_refused(table: Table) {
+  premultiplied = Premultiplied(table) catch refusal {
+    third = table.darkest(refusal.level).nextafter(2.0).nextafter(2.0)
+    expect third < 3.1e-33 or third > 1.0 or table.encode(third) > refusal.level
+    return
+  }
+
+  for level in u16(1)..=u16(table.max_level) {
+    first = table.darkest(level)
+    levels = premultiplied.stored(:rgba, [first.nextafter(0.0), first, 0.0, 1.0])
+    expect levels[..2] == [level - 1, level]
+    _ = premultiplied.check_products(level)
+  }
+}
+
+test "wild numbers give a sound premultiplied table or a refusal" (
+  p: Term,
+  q: Term,
+  terms: [(Int, Positive); 3],
+  max_level: Term,
+) {
+  [offset, toe_slope, toe_end] =
+    terms.map(((top, bottom)) => Fraction(top, bottom)) else panic("three terms")
+  power = Curve { exponent: Fraction(p, q), offset }
+  table = Table(each(power, Curve { ..power, toe_slope, toe_end }), max_level) catch _ { return }
+  expect_sound_or_refused(table)
+}
+
+test "so do long terms, in a gamma or in a curve that's nearly a logarithm" (
+  p: LongTerm,
+  q: LongTerm,
+  max_level: Term,
+) {
+  curve = each(
+    Curve { exponent: Fraction(p, q) },
+    Curve { exponent: Fraction(1, q), offset: Fraction(p) },
+  )
+  table = Table(curve, max_level) catch :skips_level(_) { return }
+  expect_sound_or_refused(table)
+}

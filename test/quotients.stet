@@ -2,6 +2,9 @@
 //
 // At a boundary, it has the package steer it to the two nearest quotients of floats, and checks
 // their levels with the formula's powers in full. It shares no definition with the code or claims.
+//
+// Above 10 bits it tries about 1,000 boundaries. Build it and pass `all` to try every one, and more
+// alphas.
 import big { Integer }
 import brightness { Curve, Fraction, Premultiplied, Table }
 
@@ -75,12 +78,12 @@ fn check_boundary(curve: Curve, premultiplied: Premultiplied, level: Int, shift:
   }
 }
 
-// Takes each level there and back under the 64 faintest alphas, and about as many others.
-fn check_round_trips(premultiplied: Premultiplied) {
+// Takes each level there and back under this many of the faintest alphas, and about as many others.
+fn check_round_trips(premultiplied: Premultiplied, count: Int) {
   max_level = premultiplied.table.max_level
   var lights = List.filled(2 * (max_level + 1), F32(0.0)), back = List.filled(lights.size, u16(0))
   for alpha in 1..=max_level {
-    if alpha > 64 and (max_level - alpha) % (max_level / 64) != 0 { continue }
+    if alpha > count and (max_level - alpha) % (max_level / count) != 0 { continue }
     row = List.filled_by(lights.size, i => u16(if i % 2 == 0 { i / 2 } else { alpha }))
     premultiplied.decode_row(:gray_alpha, row, edit lights)
     premultiplied.encode_row(:gray_alpha, lights, edit back)
@@ -88,12 +91,10 @@ fn check_round_trips(premultiplied: Premultiplied) {
   }
 }
 
-fn check(curve: Curve, depth: Int) {
+fn check(curve: Curve, depth: Int, is_full: Bool) {
   premultiplied = Premultiplied(Table(curve, (1 << depth) - 1))
-  check_round_trips(premultiplied)
-
-  // Trying them all in the largest tables would take most of a minute.
-  stride = if depth > 12 { 7 } else { 1 }
+  check_round_trips(premultiplied, if is_full { 256 } else { 8 })
+  stride = if is_full or depth <= 10 { 1 } else { (1 << (depth - 10)) + 1 }
   for level in 1..1 << depth by stride {
     // A color's mantissa may be less than its alpha's, or more.
     (_, exponent) = premultiplied.table.darkest(u16(level)).frexp()
@@ -103,11 +104,12 @@ fn check(curve: Curve, depth: Int) {
 }
 
 fn main() -> u8 {
+  is_full = not Env.args().is_empty()
   gammas = [10, 15, 20, 22, 30].map(tenths => Curve { exponent: Fraction(10, tenths) })
   standard = [Curve.srgb(), Curve.bt709(), Curve.adobe_rgb(), Curve.prophoto(), Curve.lightness()]
   for number, curve in gammas + standard {
     for depth in 1..=(if curve == Curve.bt709() { 12 } else { 16 }) {
-      check(curve, depth) catch slip {
+      check(curve, depth, is_full) catch slip {
         Log.line("curve {number} at {depth} bits: {slip}")
         return 1
       }
