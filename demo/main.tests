@@ -9,6 +9,7 @@ test "the demo's row doesn't creep" {
     "A row:              [0, 1, 10, 64, 128, 200, 255]",
     "1000 round trips:   [0, 1, 10, 64, 128, 200, 255]",
     "One stop brighter:  [0, 2, 18, 90, 176, 255, 255]",
+    "Half red over blue: [188, 0, 187, 255, 10, 20, 30, 1]",
     "With a slope of 13.92, the curve doubles back where its toe ends.",
   ]
 }
