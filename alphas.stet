@@ -35,7 +35,6 @@ inline fn rounded(mantissa: u32, shift: u32, max_level: MaxLevel) -> u32 {
   // A float product would round twice. The whole one has 40 bits, but its lowest 8 can't change the
   // level, and without them it fits a vector's 32-bit lane.
   product = mantissa / 256 * u32(max_level) + mantissa % 256 * u32(max_level) / 256
-  prove product == mantissa * max_level / 256
   half_levels = product >> (shift - 9)
   (half_levels + 1) / 2
 }
@@ -55,7 +54,6 @@ pub fn least_visible(max_level: MaxLevel) -> F32 {
     bits => encode(F32.from_bits(u32(bits)), max_level) > 0,
   )
   least = F32.from_bits(u32(first))
-  prove first > 0 and encode(least, max_level) > 0
   prove every alpha: F32 { (alpha >= least) == (encode(alpha, max_level) > 0) } by {
     if alpha >= least {
       levels_rise(least, alpha, max_level)
@@ -78,7 +76,6 @@ pub proof fn encode_is_exact(alpha: F32, max_level: MaxLevel) {
   floats.values_rise(clamped(alpha), bits)
 }
 
-// An alpha has only one level, and a greater alpha's is no lower.
 pub proof fn levels_rise(faint: F32, strong: F32, max_level: MaxLevel) {
   require clamped(faint) <= clamped(strong)
 
@@ -97,7 +94,6 @@ pub proof fn level_comes_back(level: u16, max_level: MaxLevel) {
   claim encode(alpha, max_level) == level
   claim alpha.bits() <= white_bits and (level > 0 or alpha.bits() == 0)
 
-  prove floats.divides_levels_closely(level, u16(max_level))
   encode_is_exact(alpha, max_level)
   if level > 0 { close_share_rounds_back(alpha.bits(), level, max_level) }
 }
@@ -195,12 +191,6 @@ pub inline fn multiply_row<T: Plain>(
 
   pixel.specialize(fixed => {
     for n in 0..levels.size / fixed.size {
-      invariant every i in n * fixed.size..levels.size { identical(lights[i], (old lights)[i]) }
-      invariant every i in 0..n * fixed.size {
-        own = decode(widen(levels[fixed.alpha_of(i)]), max_level)
-        identical(lights[i], if fixed.is_alpha(i) { own } else { (old lights)[i] * own })
-      }
-
       at = n * fixed.size + fixed.size - 1
       alpha = decode(widen(levels[at]), max_level)
       for k in 0..fixed.size - 1 { lights[n * fixed.size + k] *= alpha }

@@ -166,16 +166,6 @@ inline fn Buckets.find_color_buckets(
   prove every k in 0..block_size { pixel.alpha_of(at + k) == at + pixel.alpha_of(k) }
   prove every k in 0..block_size { identical(estimates[k], row[at + k]) }
   @find_buckets(estimates, block, edit ring, is_uniform)
-  proof @waits_for_row(estimates, row, block, ring)
-}
-
-proof fn Buckets.waits_for_row(self, lights: [F32], row: [F32], block: Size, ring: Ring) {
-  require lights.size == block_size, row.size >= block_size, @is_waiting(lights, block, ring)
-  require every k in 0..block_size {
-    identical(lights[k], row[min(block, row.size - block_size) + k])
-  }
-
-  claim @is_waiting(row, block, ring)
 }
 
 // Adds up the entries and the low bits of a block that's waiting. Its alphas' entries aren't
@@ -200,14 +190,10 @@ inline fn Buckets.sum_colors(
   slot = slot_of(block)
   var entries = [u32(0); block_size], sums = [u32(0); block_size]
   for k in 0..block_size {
-    invariant entries.all(entry => entry <= Int(@max_level) * one_level)
-
     entries[k] = if pixel.is_alpha(k) { 0 } else { @entries[ring.buckets[slot + k]] }
   }
 
   for k in 0..block_size { sums[k] = entries[k] + ring.lows[slot + k] }
-  prove slot == block % ring_size / block_size * block_size
-  prove every k in 0..block_size { pixel.is_alpha(k) or sums[k] == @sum(row[at + k]) }
   prove every i in at..at + block_size { pixel.is_alpha(i) == pixel.is_alpha(i - at) }
   sums
 }

@@ -77,7 +77,6 @@ pub proof fn value_is_fraction(bits: Bits) {
   claim value(bits) * power(2, light.shift) == light.mantissa * one()
 
   big.exponents_add(2, 149 - light.shift, light.shift)
-  big.exponents_add(2, 23, 126)
 }
 
 // The next float is brighter by at least one part in 2^24, and for a normal float by at most two.
@@ -86,9 +85,6 @@ pub proof fn step_is_small(bits: Bits) {
 
   claim (value(bits + 1) - value(bits)) * (1 << 24) > value(bits)
   claim if bits >= least_normal_bits { (value(bits + 1) - value(bits)) * (1 << 23) <= value(bits) }
-
-  light = Light.of_float(bits)
-  prove value(bits + 1) == (light.mantissa + 1) * power(2, 149 - light.shift)
 }
 
 // Moving a normal color up one float moves its quotient by alpha up by less than two.
@@ -99,6 +95,7 @@ pub proof fn one_step_is_within_two(color: Bits, light: Bits, alpha: Bits) {
     value(color + 1) * one() < value(light + 2) * value(alpha)
   }
 
+  // One step is at most one part in 2^23, and two steps are more.
   prove value(color + 1) * (1 << 23) <= value(color) * ((1 << 23) + 1) by { step_is_small(color) }
   prove value(light + 2) * (1 << 23) > value(light) * ((1 << 23) + 1) by {
     step_is_small(light)

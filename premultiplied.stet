@@ -177,10 +177,8 @@ pub proof fn Premultiplied.color_light_is_nearest(self, level: u16, alpha_level:
     floats.product_is_close(@table.palette.lights[level], alpha)
   } else if @color_level(product, alpha) > level {
     @high_product_is_mended(level, alpha)
-    prove identical(color, F32.from_bits(u32(product.bits() - 1)))
   } else if @color_level(product, alpha) < level {
     @low_product_is_mended(level, alpha)
-    prove identical(color, F32.from_bits(u32(product.bits() + 1)))
   }
 }
 

@@ -97,12 +97,8 @@ proof fn Premultiplied.low_product_is_mended(self, level: u16, alpha: F32) {
   claim @color_level(F32.from_bits(u32(product.bits() + 1)), alpha) == level
 
   (bits, first) = (Int(light.bits()), Int(starts[level]))
-  prove not is_narrow(starts, level)
-  @table.light_is_in_level(level)
   floats.product_is_close(light, alpha)
   @float_bounds_level(product, alpha, first)
-  prove clamped(product) == product.bits() and clamped(alpha) == alpha.bits()
-  prove starts[@color_level(product, alpha) + 1] <= first
   prove value(product.bits()) * one() < value(first) * value(alpha.bits())
   prove product.bits() < alpha.bits() by {
     floats.values_rise(first, white_bits)
@@ -110,13 +106,11 @@ proof fn Premultiplied.low_product_is_mended(self, level: u16, alpha: F32) {
   }
 
   brighter = F32.from_bits(u32(product.bits() + 1))
-  prove clamped(brighter) == product.bits() + 1
   @float_bounds_level(brighter, alpha, bits)
   product_is_normal(light, alpha)
   floats.one_step_is_within_two(product.bits(), first, alpha.bits())
   @float_bounds_level(brighter, alpha, first + 2)
   if bits >= first + 2 { floats.values_rise(first + 2, bits) }
-  prove bits < first + 2
 }
 
 proof fn Table.light_is_in_level(self, level: u16) {

@@ -31,6 +31,7 @@ pub fn Ratio.after(top: Size, bottom: Size) -> Ratio {
   // How far each is from the number, times both bottoms.
   var below = top - bottom, above = 2 * bottom - top
   while low.bottom + high.bottom <= max_bottom {
+    // The two stay neighbors in the tree.
     invariant high.top * low.bottom - low.top * high.bottom == 1
     invariant below >= 0 and below == top * low.bottom - low.top * bottom
     invariant above > 0 and above == high.top * bottom - top * high.bottom
@@ -64,6 +65,8 @@ proof fn nothing_lies_between(low: Ratio, high: Ratio, other: Ratio) {
 
   past_low = other.top * low.bottom - low.top * other.bottom
   short_of_high = high.top * other.bottom - other.top * high.bottom
+
+  // If it were between them, each of those would be at least 1, and its bottom too large.
   prove other.bottom == past_low * high.bottom + short_of_high * low.bottom
 }
 

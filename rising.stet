@@ -89,13 +89,8 @@ pub proof fn float_decides(
 
   light = Light.of_float(bits)
   unit = power(2, light.shift)
-  prove quotient_is_at_least(curve, light.mantissa, unit, n, d) == (bits >= first) by {
-    prove is_at_least(curve, light, n, d) == (bits >= first)
-  }
 
   value_is_fraction(bits)
-  prove (top * unit - light.mantissa * bottom) * one()
-    == (top * one() - value(bits) * bottom) * unit
   if top * one() >= value(bits) * bottom {
     quotients_rise(curve, light.mantissa, unit, top, bottom, n, d)
   }

@@ -150,7 +150,6 @@ proof fn Threshold.divides_fractions(self, curve: Curve, x: Int, y: Int, n: Int,
     stays_there(curve, @top, @bottom, x, y, @shift, n, d)
   } else {
     lesser = if x < y { Ratio { top: 1, bottom: 1 } } else { Ratio { top: x, bottom: y } }
-    prove not is_there(curve, lesser.top, lesser.bottom, @shift, n, d)
     stays_there(curve, x, y, lesser.top, lesser.bottom, @shift, n, d)
   }
 }
@@ -191,7 +190,6 @@ proof fn boundary_is_in_slice(curve: Curve, first: Bits, slice: Bits, n: Int, d:
   big.exponents_add(2, 23 + slice_bits, before.shift - 23)
   big.exponents_add(2, slice_bits, before.shift)
   prove not quotient_is_at_least(curve, start.mantissa, unit, n, d) by {
-    reached_is_at_least(curve, start, n, d)
     if slice == 1 {
       quotients_rise(curve, start.mantissa, unit, before.mantissa, power(2, before.shift), n, d)
     }
