@@ -30,7 +30,42 @@ demo/main.stet is a longer example, which `stet build demo/main.stet` builds.
 | `encode_row(lights, edit levels)`, `decode_row(levels, edit lights)` | Convert a row of u16 levels. The two rows have to be the same size. |
 | `encode_bytes`, `decode_bytes` | Do the same for u8 levels. `encode_bytes` requires a `max_level` of at most 255. |
 
-A level above `max_level` fails with `NoSuchLevel`. Every sample in a row goes through the curve, so keep alpha out of it.
+A level above `max_level` fails with `NoSuchLevel`. Every sample in those rows goes through the curve, so use the calls below for rows with alpha.
+
+## Rows with alpha
+A pixel is `:rgba`, which is three colors and then alpha, or `:gray_alpha`. Stored pixels are always straight, as in PNG, and alpha has the same highest level as the colors. The floats can be straight or premultiplied. This loads a layer, blends it over another, and saves the result:
+
+```stet
+import paint/brightness { Curve, Premultiplied, Table }
+
+fn main() {
+  srgb = Premultiplied(Table(Curve.srgb(), 255))  // Build this once too.
+  layer: List<u8> = [255, 0, 0, 128, 0, 0, 0, 0]
+  var canvas: List<u8> = [0, 0, 255, 255, 10, 20, 30, 1]
+
+  var over = List.filled(layer.size, F32(0.0)), under = List.filled(canvas.size, F32(0.0))
+  srgb.decode_bytes(:rgba, layer, edit over)
+  srgb.decode_bytes(:rgba, canvas, edit under)
+  for i in 0..under.size { under[i] = over[i] + under[i] * (1.0 - over[i / 4 * 4 + 3]) }
+  srgb.encode_bytes(:rgba, under, edit canvas)
+  Console.print("{canvas.map(level => Int(level))}")  // [188, 0, 187, 255, 10, 20, 30, 1]
+}
+```
+
+| Call | What it does |
+|-|-|
+| A Table's `encode_straight_row(pixel, lights, edit levels)`, `decode_straight_row(pixel, levels, edit lights)` | Convert between straight floats and u16 levels. These work for every table. |
+| `Premultiplied(table)` | Prepares a table for premultiplied rows, or fails with `NarrowLevel`. Use its `table` for plain and straight rows, since going on with your own costs a copy. |
+| A Premultiplied's `encode_row(pixel, lights, edit levels)`, `decode_row(pixel, levels, edit lights)` | Convert between premultiplied floats and u16 levels. |
+| The same names with `bytes` for `row` | Do the same for u8 levels. Encoding requires a `max_level` of at most 255. |
+
+- **Alpha** never goes through the curve. Its level is its exact value times `max_level`, rounded, and a tie goes up. Negative alpha and NaN count as 0, and alpha above 1 as 1. It decodes to the float nearest to its level divided by `max_level`.
+- **A straight color** converts as in a plain row, whatever its alpha.
+- **A premultiplied color** gets the level of its exact quotient by the float alpha. It decodes to the float product of its level's light and the decoded alpha, or if that wouldn't encode back, to the nearest float that does. If alpha's level is 0, the whole pixel is zeros, in both directions.
+
+A level that's too high fails with `NoSuchLevel` and nothing is written, even under alpha 0. A row with a partial pixel panics, as rows of different sizes do. An empty row is fine.
+
+An odd curve can have a level that no float encodes to under some alpha. So `Premultiplied` requires **every level above 0 to have at least three floats from 0 to 1, and none below 2^-108.** Otherwise it fails with `NarrowLevel { level }`, naming the lowest level that doesn't, and the table's other rows still work. The rule is cautious, so it refuses a few tables that would have worked. It accepts the five standard curves and the pure gammas from 1 to 3, at every bit depth that they have a table for.
 
 ## Curves
     signal = toe_slope * light                         if light < toe_end
@@ -76,8 +111,24 @@ The size of the exponent's terms hardly matters, so a gamma from a PNG or ICC fi
 
 A table of over 4,096 levels usually saves memory by not listing its boundaries, and `darkest` then takes about 20 ns to find one.
 
+### With alpha
+A premultiplied color is divided in floats and looked up (colors.stet). Only if that lands within a float of a boundary is it compared, in integers, with the first quotient of two floats that's past the boundary. `Premultiplied` finds those quotients beforehand (threshold.stet).
+
+These times are from bench/alpha.stet, for a 4K RGBA frame of noise. The machine was about twice as slow as for the times above, so compare them with the plain rows here, which have as many samples.
+
+| sRGB | Plain | Straight | Premultiplied |
+|-|-|-|-|
+| Encode 8 bits | 21 ms | 27 ms | 31 ms |
+| Decode 8 bits | 30 ms | 35 ms | 38 ms |
+| Encode 16 bits | 31 ms | 45 ms | 46 ms |
+| Decode 16 bits | 37 ms | 45 ms | 49 ms |
+
+Over several runs, gray and RGBA rows took 1.1 to 1.7 times as long as plain ones. Without AVX-512, premultiplied encoding took up to 2.1 times as long. Alphas take a second pass over a row, so rows of only a few pixels, or a whole frame passed as one row, can take up to 3 times as long. Premultiplied rows are slower still for a table whose boundaries crowd, or that decodes a level to within two floats of a boundary, as BT.709 does at 12 bits.
+
+Preparing sRGB for premultiplied rows takes another 0.2 ms and 11 KB at 8 bits, or 45 ms and 1.3 MB at 16 bits. Most curves take about as long as their table did. The slowest that have been tried are nearly logarithms, with 32-bit terms, and take up to 4 s at 16 bits. A Table does none of that work, and only keeps its curve's four fractions for it.
+
 ## What's proved, and what's tested
-The claims are in brightness.stet and proved.stet, and meaning.stet defines the exact curve for them.
+The claims are in brightness.stet, straight.stet, premultiplied.stet and proved.stet, and meaning.stet defines the exact curve for them.
 
 Proved, for every table and every float:
 - `encode` gives the level that the exact curve rounds to, with ties, NaN and light that's out of range as described above.
@@ -91,16 +142,30 @@ Proved, for every curve:
 - It gets no table if its toe or its power part slopes down, or if it falls at the joint by more than 1/65535 or across a boundary.
 - It's only refused for a fault that it has. If that's `:skips_level`, then no float rounds to the level that's named. An offset below -1 always counts as a fault, even if the toe ends at 1 and leaves the power part no room to fall.
 
+Proved, for every row with alpha:
+- Alpha gets the level of its exact value, and straight colors convert as plain ones do.
+- A pixel's answer depends on nothing but that pixel.
+- Decoding fails exactly when a level is too high. It then fails with the highest, and nothing is written.
+- These calls end, never allocate, and don't panic if their requirements are met.
+
+Proved, supposing that a float product or quotient is within one float of the exact one:
+- A premultiplied color gets the level of its exact quotient, so under the same alpha a brighter one never gets a lower level. A pixel whose alpha's level is 0 becomes zeros instead.
+- A premultiplied color decodes to the float product if that encodes back, and otherwise to a float next to it that does.
+- Decoding a pixel and encoding it again gives the same pixel, straight or premultiplied, apart from those zeros.
+
 Where the proofs stop:
-- The code and the claims read a float's bits as a number with the same function, `Light.of_float`. That it gives the float's true value isn't proved, but test/float_values.stet tries it on every float from 0 to 1. The round trip and the order of levels don't rest on it.
+- IEEE 754 promises what's supposed there, but the prover can't follow float arithmetic into its bits. floats.stet states it, along with the exact results for 0 and 1, and it's only tested.
+- That alpha decodes to the very nearest float is only tested, and so is that `Premultiplied` accepts the standard curves and gammas. It's proved to refuse by its rule and no other, but the code and that claim share the rule's function. They also share the one that finds a sample's alpha in a row.
+- The code and the claims read a float's bits as a number with the same function, `Light.of_float`. That it gives the float's true value isn't proved, but test/float_values.stet tries it on every float from 0 to 1. For plain rows, the round trip and the order of levels don't rest on it.
 - The claims state the curve in whole powers. For the exponent p/q, that's proved to agree with the formula at every light that's a fraction to the power q, and never to fall in between. No claim mentions an irrational number.
-- Building a table is proved to end, but that it doesn't panic is only tested, and so are its time and memory. Its indexes and arithmetic are checked at run time where they aren't proved safe.
+- Building a Table or a Premultiplied is proved to end, but that it doesn't panic is only tested, and so are its time and memory. Its indexes and arithmetic are checked at run time where they aren't proved safe.
 - The standard curves' constants, and that a Fraction is in its lowest terms, are only tested.
-- That two rows are the same size, and that `encode_bytes` has a table of bytes, are checked at run time. A call that breaks either one panics.
+- That two rows are the same size and have whole pixels, and that encoding bytes has a table of bytes, are checked at run time. A call that breaks one of those panics.
 - No claim or test says that a row evaluates no power. Only the benchmarks would show one.
 
 These tests don't use the claims' definitions, so they'd notice a slip in those:
 - test/reference.stet compares every boundary and decoded light of the five standard curves and of PNG's and ICC's gamma 2.2, at 1 to 16 bits, with a reference worked out in 70-digit decimals. It also encodes each of those floats, and the one before each boundary.
+- test/quotients.stet prepares the five standard curves and five gammas from 1 to 3, at each bit depth. At up to about 1,000 boundaries of each table, it checks the nearest quotient of floats on either side against the formula's powers in full. It also takes every level there and back under some alphas. Built and run by hand with `all`, it tries every boundary.
 - Generated curves have their boundaries, decoded lights and refusals compared with their formula, and generated boundaries and rows are compared with a plain version.
 - Curves with the longest terms are walked up to a near tie, at a boundary and at the joint, and have to build within a test's time.
 - slow/every_float.stet encodes all 2^32 floats with six tables, in rows and singly, and checks each against the boundaries. It's built and run by hand.

@@ -5,7 +5,7 @@
 //     light = srgb.decode(level)
 //
 // Building a table compares long integer powers, so build one once and keep it. Using it only looks
-// things up.
+// things up. Rows with alpha are in straight.stet and premultiplied.stet.
 
 pub module
 
