@@ -11,7 +11,8 @@ pub inline fn estimate(color: F32, alpha: F32, least_alpha: F32) -> F32 {
 spec fn estimates_of(pixel: Pixel, lights: [F32], least_alpha: F32) -> [F32] {
   opaque
 
-  require lights.size % pixel.size == 0
+  // A user's release needs the limit on the size, though this package's own proof doesn't.
+  require lights.size % pixel.size == 0, lights.size <= Size.max_items()
 
   claim result.size == lights.size
   claim every i, color in lights {
@@ -177,7 +178,7 @@ inline fn Buckets.sum_colors(
   block: Size,
   row: ProofOnly<List<F32>>,
 ) -> [u32; block_size] {
-  proved require block_size <= row.size <= 1 << 56,
+  proved require block_size <= row.size <= Size.max_items(),
     row.size % pixel.size == 0,
     block % block_size == 0
   proved require @is_waiting(row, block, ring), ring.buckets.all(bucket => bucket < @entries.size)
