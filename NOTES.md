@@ -1,17 +1,19 @@
 # Notes
 
 ## Open questions
-There are none.
+- Should noise 0 raise a light that's exactly what a level decodes to? Its share is 0, which ties with that noise, and the dithering ticket says that a tie goes up. But then each save would brighten one in 256 of the samples that nobody had touched, black included. That breaks rule 2, so such a light keeps its level. Every other tie goes up.
 
 ## Rules that must always hold
-1. Every float gets the level that the exact curve would round it to.
-2. Decoding a level and encoding it again gives the same level, so colors never creep.
-3. Brighter light never gets a lower level.
+1. Unless it's dithered, every float gets the level that the exact curve would round it to.
+2. Decoding a level and encoding it again gives the same level, plainly or dithered with any noise, so colors never creep.
+3. Brighter light never gets a lower level, plainly or dithered with the same noise.
 4. A curve that doubles back is refused, and no curve is refused for a fault that it doesn't have. The small fall and the offset below are the two exceptions.
-5. A row converts to just what its pixels would one at a time, so a pixel's answer never depends on its neighbors or its place. No row evaluates a power or allocates.
+5. A row converts to just what its pixels would one at a time, so a pixel's answer never depends on its neighbors or its place. A dithered sample's depends only on its own light and noise. No row evaluates a power or allocates, and nor does dithering one light.
 6. Any curve gets its table or its refusal promptly, however long its terms. So does premultiplied use of a table, and only callers who ask for that pay to prepare it.
 7. Decoding a pixel with alpha and encoding it again gives the same pixel, except that a premultiplied one with alpha 0 becomes zeros.
 8. A premultiplied color that's stored with an alpha above 0 gets the level of its exact quotient by the float alpha. So under the same alpha, a brighter color never gets a lower level.
+9. A dithered light that's strictly between the decoded lights of two neighboring levels gets the upper if its exact share of that gap is at least its noise over 256, and otherwise the lower. Negative light and NaN count as 0, and light beyond the first or last decoded light gets that level. This works for every table, with no preparation.
+10. A dithered level is never more than one away from the plain level.
 
 ## Other rules
 - Light and alpha are 32-bit floats.
