@@ -5,11 +5,12 @@
 //     light = srgb.decode(level)
 //
 // Building a table compares long integer powers, so build one once and keep it. Using it only looks
-// things up. Rows with alpha are in straight.stet and premultiplied.stet.
+// things up. Rows with alpha are in straight.stet and premultiplied.stet, and dithering is in
+// dither.stet.
 
 pub module
 
-part premultiplied, products, straight
+part dither, premultiplied, products, straight
 
 import ./alphas
 import ./buckets { Buckets }
@@ -24,6 +25,7 @@ import ./pixel as pixels
 import ./quotients { Quotients }
 import ./rising { float_decides, quotients_rise }
 import ./search { first_passing }
+import ./shares
 
 // A straight toe and then a power, such as `Curve.srgb()`. Its numbers are exact Fractions.
 pub type Curve = curves.Curve

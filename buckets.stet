@@ -328,7 +328,7 @@ proof fn Buckets.only_crowds_need_a_search(self, light: F32) {
 inline fn slot_of(block: Size) -> Size { block & (ring_size - block_size) }
 
 // Returns a float's bits, or 0 for NaN and negative light.
-inline fn bits_of(light: F32) -> u32 {
+pub inline fn bits_of(light: F32) -> u32 {
   (if light > 0.0 { light } else { F32(0.0) }).bits()
 }
 

@@ -1,0 +1,24 @@
+// Encodes with noise, so that gradients don't band.
+//
+// A light lies between the decoded lights of two neighboring levels, and its plain level is always
+// one of them. So it's encoded as usual, and the palette then gives the other.
+
+part of brightness
+
+// Returns one of the two levels whose decoded lights this light lies between. It's the upper if the
+// light's exact share of that gap is at least noise / 256.
+//
+// A level's own decoded light keeps that level with any noise, even 0, so colors don't creep.
+// Negative light and NaN count as 0, and light beyond the first or last level's gets that level.
+pub fn Table.encode_dithered(self, light: F32, noise: u8) -> u16 {
+  @dither(@encode(light), light, noise)
+}
+
+// Turns a light's plain level into its dithered one.
+inline fn Table.dither(self, plain: u16, light: F32, noise: u8) -> u16 {
+  bits = buckets.bits_of(light)
+  lower = plain - u16(plain > 0 and bits < @palette.lights[plain].bits())
+  if lower == @max_level { return lower }
+  (low, high) = (@palette.lights[lower].bits(), @palette.lights[lower + 1].bits())
+  lower + u16(bits > low and shares.reaches(low, bits, high, noise))
+}
