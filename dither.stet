@@ -14,6 +14,22 @@ pub fn Table.encode_dithered(self, light: F32, noise: u8) -> u16 {
   @dither(@encode(light), light, noise)
 }
 
+// Dithers each light with the noise at the same place, into that place in `levels`.
+pub simd fn Table.encode_dithered_row(self, lights: [F32], noise: [u8], edit levels: [u16]) {
+  require levels.size == lights.size, noise.size == lights.size
+
+  @encode_row(lights, edit levels)
+  for i, light in lights { levels[i] = @dither(levels[i], light, noise[i]) }
+}
+
+// The same as `encode_dithered_row`, for a table whose levels fit in a byte.
+pub simd fn Table.encode_dithered_bytes(self, lights: [F32], noise: [u8], edit levels: [u8]) {
+  require levels.size == lights.size, noise.size == lights.size, @max_level <= 255
+
+  @encode_bytes(lights, edit levels)
+  for i, light in lights { levels[i] = u8(@dither(levels[i], light, noise[i])) }
+}
+
 // Turns a light's plain level into its dithered one.
 inline fn Table.dither(self, plain: u16, light: F32, noise: u8) -> u16 {
   bits = buckets.bits_of(light)

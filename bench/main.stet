@@ -38,6 +38,7 @@ fn main() {
   // Noise reads all over a table, so it's harder on the cache than a picture is.
   var rng = random.new(1)
   var lights = List.filled_by(width * height, _ => F32(rng.float().pow(2.2)))
+  noise = List.filled_by(lights.size, _ => u8(rng.below(256)))
   var bytes = List.filled(lights.size, u8(0)), words = List.filled(lights.size, u16(0))
   (srgb8, srgb16) = (Table(Curve.srgb(), 255), Table(Curve.srgb(), 65_535))
 
@@ -55,6 +56,18 @@ fn main() {
     (_, _) => srgb8.encode_bytes(lights[..width], edit bytes[..width]),
   )
   time_rows("encode 16 bits", (a, b) => srgb16.encode_row(lights[a..b], edit words[a..b]))
+  time_rows("dither singly", (a, b) => {
+    for i in a..b { words[i] = srgb8.encode_dithered(lights[i], noise[i]) }
+  })
+
+  time_rows("dither 8 bits", (a, b) => {
+    srgb8.encode_dithered_bytes(lights[a..b], noise[a..b], edit bytes[a..b])
+  })
+
+  time_rows("dither 16 bits", (a, b) => {
+    srgb16.encode_dithered_row(lights[a..b], noise[a..b], edit words[a..b])
+  })
+
   time_rows("decode 8 bits", (a, b) => srgb8.decode_bytes(bytes[a..b], edit lights[a..b]))
   time_rows("decode 16 bits", (a, b) => srgb16.decode_row(words[a..b], edit lights[a..b]))
 }
