@@ -12,6 +12,8 @@ pub module
 
 part dither, premultiplied, products, straight
 
+import cpu/simd
+import cpu/simd512
 import ./alphas
 import ./buckets { Buckets }
 import ./curve as curves

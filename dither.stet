@@ -11,7 +11,7 @@ part of brightness
 // A level's own decoded light keeps that level with any noise, even 0, so colors don't creep.
 // Negative light and NaN count as 0, and light beyond the first or last level's gets that level.
 pub fn Table.encode_dithered(self, light: F32, noise: u8) -> u16 {
-  @dither(@encode(light), light, noise)
+  u16(@dither(@encode(light), light, noise))
 }
 
 // Dithers each light with the noise at the same place, into that place in `levels`.
@@ -19,7 +19,7 @@ pub simd fn Table.encode_dithered_row(self, lights: [F32], noise: [u8], edit lev
   require levels.size == lights.size, noise.size == lights.size
 
   @encode_row(lights, edit levels)
-  for i, light in lights { levels[i] = @dither(levels[i], light, noise[i]) }
+  @dither_row(lights, noise, edit levels, widen: level => level, narrow: level => u16(level))
 }
 
 // The same as `encode_dithered_row`, for a table whose levels fit in a byte.
@@ -27,14 +27,38 @@ pub simd fn Table.encode_dithered_bytes(self, lights: [F32], noise: [u8], edit l
   require levels.size == lights.size, noise.size == lights.size, @max_level <= 255
 
   @encode_bytes(lights, edit levels)
-  for i, light in lights { levels[i] = u8(@dither(levels[i], light, noise[i])) }
+  @dither_row(lights, noise, edit levels, widen: level => level, narrow: level => u8(level))
 }
 
-// Turns a light's plain level into its dithered one.
-inline fn Table.dither(self, plain: u16, light: F32, noise: u8) -> u16 {
-  bits = buckets.bits_of(light)
-  lower = plain - u16(plain > 0 and bits < @palette.lights[plain].bits())
-  if lower == @max_level { return lower }
-  (low, high) = (@palette.lights[lower].bits(), @palette.lights[lower + 1].bits())
-  lower + u16(bits > low and shares.reaches(low, bits, high, noise))
+// Turns a row's plain levels into dithered ones. `widen` and `narrow` convert a level from and to
+// the row's type.
+inline fn Table.dither_row<T: Plain>(
+  self,
+  lights: [F32],
+  noise: [u8],
+  edit levels: [T],
+  widen: pure fn(T) -> u32,
+  narrow: pure fn(u32) -> T,
+) {
+  require levels.size == lights.size, noise.size == lights.size
+
+  simd.enable_gathers()
+  simd512.enable()
+  for i, light in lights {
+    levels[i] = narrow(@dither(widen(levels[i]), light, noise[i]))
+  }
+}
+
+// The same for one level. It only chooses between values, so a row of it can be vectorized.
+inline fn Table.dither(self, plain: u32, light: F32, noise: u8) -> u32 {
+  claim result <= @max_level
+
+  (bits, plain_bits) = (buckets.bits_of(light), @palette.lights[plain].bits())
+
+  // Light that's beyond the first or last level has that one on both sides.
+  other = if bits < plain_bits { max(plain, 1) - 1 } else { min(plain + 1, u32(@max_level)) }
+  other_bits = @palette.lights[other].bits()
+  (low, high) = (min(plain_bits, other_bits), max(plain_bits, other_bits))
+  goes_up = (bits > low) & shares.reaches(low, bits.clamp(low, high), high, noise)
+  if goes_up { max(plain, other) } else { min(plain, other) }
 }

@@ -2,11 +2,15 @@
 //
 // Floats would round that share, and even an F64 can't hold the gap between two that are many
 // octaves apart. So this works on their mantissas, in integers that fit a vector's 32-bit lanes.
-import ./exact { Bits, white_bits }
+import big { power }
+import ./exact { least_normal_bits, white_bits }
+import ./floats { value }
 
-// Whether (light - low) / (high - low) is at least noise / 256. It takes the floats' bits.
+// Whether light - low is at least noise / 256 of high - low. It takes the floats' bits.
 pub inline fn reaches(low: u32, light: u32, high: u32, noise: u8) -> Bool {
-  require low < light < high <= white_bits
+  require low <= light <= high
+
+  claim never panics
 
   // That's when 256 * light - (256 - noise) * low >= noise * high. Each step changes to the units
   // of a brighter float, and rounds the left side down. The right is whole, so nothing is lost.
@@ -15,8 +19,67 @@ pub inline fn reaches(low: u32, light: u32, high: u32, noise: u8) -> Bool {
   rest >= u32(noise) * mantissa(high)
 }
 
+pub proof fn reaches_is_exact(low: u32, light: u32, high: u32, noise: u8) {
+  require low <= light <= high <= white_bits
+
+  claim reaches(low, light, high, noise)
+    == (256 * (value(light) - value(low)) >= noise * (value(high) - value(low)))
+
+  low_weight = (256 - u32(noise)) * mantissa(low)
+  low_part = shift_rounding_up(low_weight, octave(light) - octave(low))
+  left = 256 * mantissa(light) - low_part
+  right = u32(noise) * mantissa(high)
+  (unit, near, far) = (
+    power(2, octave(low)),
+    power(2, octave(light) - octave(low)),
+    power(2, octave(high) - octave(light)),
+  )
+  prove unit > 0 and near > 0 and far > 0
+  prove value(low) == mantissa(low) * unit by { value_in_parts(low) }
+  prove value(light) == mantissa(light) * near * unit by {
+    value_in_parts(light)
+    big.exponents_add(2, octave(low), octave(light) - octave(low))
+  }
+
+  prove value(high) == mantissa(high) * far * near * unit by {
+    value_in_parts(high)
+    big.exponents_add(2, octave(low), octave(light) - octave(low))
+    big.exponents_add(2, octave(light), octave(high) - octave(light))
+  }
+
+  prove reaches(low, light, high, noise) == (left >= right * far) by {
+    shift_keeps_comparison(u32(left), u32(octave(high) - octave(light)), right)
+  }
+
+  room = 256 * mantissa(light) - right * far
+  prove (low_part <= room) == (low_weight <= room * near) by {
+    if low_weight > 0 {
+      shift_keeps_comparison(u32(low_weight - 1), u32(octave(light) - octave(low)), room)
+    }
+  }
+
+  prove 256 * (value(light) - value(low)) - noise * (value(high) - value(low))
+    == (room * near - low_weight) * unit
+}
+
+proof fn value_in_parts(bits: u32) {
+  require bits <= white_bits
+
+  claim value(bits) == mantissa(bits) * power(2, octave(bits))
+}
+
+proof fn shift_keeps_comparison(n: u32, count: u32, whole: Int) {
+  claim (shift_rounding_down(n, count) >= whole) == (n >= whole * power(2, count))
+
+  if count < 32 {
+    big.power_of_two_is_shift(count)
+  } else {
+    big.power_of_two_is_monotonic(32, count)
+  }
+}
+
 // A float is mantissa * 2^octave times the smallest float.
-inline fn octave(bits: u32) -> u32 { max(bits >> 23, 1) - 1 }
+inline fn octave(bits: u32) -> u32 { bits.saturating_sub(least_normal_bits) >> 23 }
 
 inline fn mantissa(bits: u32) -> u32 {
   claim result < 1 << 24

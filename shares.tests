@@ -1,4 +1,5 @@
 import big { Integer }
+import ./exact { Bits }
 
 // A float as a multiple of 2^-172, worked out without looking at its bits.
 fn in_full(bits: Bits) -> Integer {
@@ -19,10 +20,8 @@ fn expect_exact(low: Bits, high: Bits, noise: u8) {
     if plain_reaches(low, middle, high, noise) { first = middle } else { below = middle }
   }
 
-  for light in [low + 1, below, first, high - 1] {
-    if low < light < high {
-      expect reaches(u32(low), u32(light), u32(high), noise) == (light >= first)
-    }
+  for light in [low, min(low + 1, high), below, first, max(high - 1, low), high] {
+    expect reaches(u32(low), u32(light), u32(high), noise) == plain_reaches(low, light, high, noise)
   }
 }
 
