@@ -11,12 +11,21 @@ part of brightness
 // A level's own decoded light keeps that level with any noise, even 0, so colors don't creep.
 // Negative light and NaN count as 0, and light beyond the first or last level's gets that level.
 pub fn Table.encode_dithered(self, light: F32, noise: u8) -> u16 {
+  claim never allocates
+  claim never panics
+  claim terminates
+
   u16(@dither(@encode(light), light, noise))
 }
 
 // Dithers each light with the noise at the same place, into that place in `levels`.
 pub simd fn Table.encode_dithered_row(self, lights: [F32], noise: [u8], edit levels: [u16]) {
   require levels.size == lights.size, noise.size == lights.size
+
+  claim never allocates
+  claim never panics
+  claim terminates
+  claim every i, light in lights { levels[i] == @encode_dithered(light, noise[i]) }
 
   @encode_row(lights, edit levels)
   @dither_row(lights, noise, edit levels, widen: level => level, narrow: level => u16(level))
@@ -25,6 +34,11 @@ pub simd fn Table.encode_dithered_row(self, lights: [F32], noise: [u8], edit lev
 // The same as `encode_dithered_row`, for a table whose levels fit in a byte.
 pub simd fn Table.encode_dithered_bytes(self, lights: [F32], noise: [u8], edit levels: [u8]) {
   require levels.size == lights.size, noise.size == lights.size, @max_level <= 255
+
+  claim never allocates
+  claim never panics
+  claim terminates
+  claim every i, light in lights { levels[i] == @encode_dithered(light, noise[i]) }
 
   @encode_bytes(lights, edit levels)
   @dither_row(lights, noise, edit levels, widen: level => level, narrow: level => u8(level))
@@ -41,6 +55,11 @@ inline fn Table.dither_row<T: Plain>(
   narrow: pure fn(u32) -> T,
 ) {
   require levels.size == lights.size, noise.size == lights.size
+  proved require every level in levels { widen(level) <= @max_level }
+
+  claim every i, light in lights {
+    identical(levels[i], narrow(@dither(widen((old levels)[i]), light, noise[i])))
+  }
 
   simd.enable_gathers()
   simd512.enable()
@@ -51,6 +70,8 @@ inline fn Table.dither_row<T: Plain>(
 
 // The same for one level. It only chooses between values, so a row of it can be vectorized.
 inline fn Table.dither(self, plain: u32, light: F32, noise: u8) -> u32 {
+  proved require plain <= @max_level
+
   claim result <= @max_level
 
   (bits, plain_bits) = (buckets.bits_of(light), @palette.lights[plain].bits())

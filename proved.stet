@@ -3,8 +3,9 @@
 import ./alphas
 import ./brightness { Premultiplied, Table }
 import ./exact { white_bits }
-import ./floats { floats_round_closely }
+import ./floats { counted, floats_round_closely }
 import ./meaning { clamped }
+import ./shares
 
 pub proof fn levels_survive_a_round_trip(table: Table, level: u16) {
   require level <= table.max_level
@@ -108,4 +109,51 @@ pub proof fn opaque_colors_encode_as_plain_ones(prepared: Premultiplied, color: 
   prove floats.counted(alpha) == floats.one()
 
   prepared.float_bounds_level(color, alpha, clamped(color))
+}
+
+pub proof fn dithering_goes_by_the_exact_share(table: Table, light: F32, noise: u8, lower: u16) {
+  require lower < table.max_level
+
+  (low, high) = (table.decode(lower), table.decode(lower + 1))
+
+  require low < light < high
+
+  goes_up = 256 * (counted(light) - counted(low)) >= noise * (counted(high) - counted(low))
+
+  claim table.encode_dithered(light, noise) == if goes_up { lower + 1 } else { lower }
+
+  shares.reaches_is_exact(low.bits(), light.bits(), high.bits(), noise)
+}
+
+pub proof fn dithering_stops_at_the_ends(table: Table, light: F32, noise: u8) {
+  level = table.encode_dithered(light, noise)
+
+  claim if light.is_nan() or light <= table.decode(0) { level == 0 }
+  claim if light >= table.decode(u16(table.max_level)) { level == table.max_level }
+}
+
+pub proof fn levels_survive_a_dithered_round_trip(table: Table, level: u16, noise: u8) {
+  require level <= table.max_level
+
+  claim table.encode_dithered(table.decode(level), noise) == level
+}
+
+pub proof fn dithering_is_within_one_level(table: Table, light: F32, noise: u8) {
+  level = table.encode_dithered(light, noise)
+
+  claim level <= table.max_level and -1 <= level - table.encode(light) <= 1
+}
+
+pub proof fn brighter_is_never_dithered_lower(table: Table, dark: F32, bright: F32, noise: u8) {
+  require dark <= bright
+
+  claim table.encode_dithered(dark, noise) <= table.encode_dithered(bright, noise)
+
+  // The darker could only get the higher level if both lights were in the gap above this one.
+  lower = table.encode_dithered(bright, noise)
+  if lower < table.max_level and table.decode(lower) < dark and bright < table.decode(lower + 1) {
+    dithering_goes_by_the_exact_share(table, dark, noise, lower)
+    dithering_goes_by_the_exact_share(table, bright, noise, lower)
+    floats.values_rise(clamped(dark), clamped(bright))
+  }
 }
