@@ -1,5 +1,5 @@
 // Encodes all 2^32 floats with several tables, in rows and singly, and checks each level against
-// the table's boundaries. An optimized build takes a minute or two.
+// the table's boundaries. It dithers them all too. An optimized build takes about ten minutes.
 import brightness { Curve, Fraction, Table }
 
 const row_size = 1 << 16
@@ -29,6 +29,39 @@ simd fn check_every_float(table: Table) {
     for i, light in lights { levels[i] = table.encode(light) }
     compare(lights, levels, expected)
   }
+
+  for extra_noise in 0..=1 { check_every_dithered_float(table, extra_noise) }
+}
+
+// Tries each float with the last noise that raises it, or with one more than that.
+fn check_every_dithered_float(table: Table, extra_noise: Int) {
+  decoded = List.filled_by(table.max_level + 1, level => F64(table.decode(u16(level))))
+  var lights = List.filled(row_size, F32(0.0)), noise = List.filled(row_size, u8(0))
+  var levels = List.filled(row_size, u16(0)), expected = List.filled(row_size, u16(0))
+  var lower = u16(0)
+  for first in 0..1 << 32 by row_size {
+    for i in 0..row_size { lights[i] = F32.from_bits(u32(first + i)) }
+    for i, light in lights {
+      while lower < table.max_level and decoded[lower + 1] <= light { lower += 1 }
+      if lower < table.max_level and light > decoded[lower] {
+        last = last_raising_noise(decoded[lower], light, decoded[lower + 1])
+        noise[i] = u8(min(last + extra_noise, 255))
+        expected[i] = lower + u16(noise[i] <= last)
+      } else {
+        noise[i] = u8(255 * extra_noise)
+        expected[i] = if light > 0.0 { lower } else { 0 }
+      }
+    }
+
+    table.encode_dithered_row(lights, noise, edit levels)
+    compare(lights, levels, expected)
+  }
+}
+
+// The quotient is only a guess. The products are exact, and so is a difference that isn't negative.
+fn last_raising_noise(low: F64, light: F64, high: F64) -> Int {
+  guess = (256.0 * (light - low) / (high - low)).round()
+  guess.to_int_clamped() - Int(256.0 * light - guess * high < (256.0 - guess) * low)
 }
 
 fn compare(lights: [F32], levels: [u16], expected: [u16]) {
