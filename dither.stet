@@ -80,6 +80,8 @@ inline fn Table.dither(self, plain: u32, light: F32, noise: u8) -> u32 {
   other = if bits < plain_bits { max(plain, 1) - 1 } else { min(plain + 1, u32(@max_level)) }
   other_bits = @palette.lights[other].bits()
   (low, high) = (min(plain_bits, other_bits), max(plain_bits, other_bits))
+
+  // A share of 0 ties with noise 0, but raising it would make colors creep.
   goes_up = (bits > low) & shares.reaches(low, bits.clamp(low, high), high, noise)
   if goes_up { max(plain, other) } else { min(plain, other) }
 }

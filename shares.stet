@@ -29,53 +29,40 @@ pub proof fn reaches_is_exact(low: u32, light: u32, high: u32, noise: u8) {
   low_part = shift_rounding_up(low_weight, octave(light) - octave(low))
   left = 256 * mantissa(light) - low_part
   right = u32(noise) * mantissa(high)
-  (unit, near, far) = (
+
+  // The darkest float's unit, and how many times larger each next float's is.
+  (unit, light_scale, high_scale) = (
     power(2, octave(low)),
     power(2, octave(light) - octave(low)),
     power(2, octave(high) - octave(light)),
   )
-  prove unit > 0 and near > 0 and far > 0
-  prove value(low) == mantissa(low) * unit by { value_in_parts(low) }
-  prove value(light) == mantissa(light) * near * unit by {
-    value_in_parts(light)
+
+  prove value(light) == mantissa(light) * light_scale * unit by {
     big.exponents_add(2, octave(low), octave(light) - octave(low))
   }
 
-  prove value(high) == mantissa(high) * far * near * unit by {
-    value_in_parts(high)
-    big.exponents_add(2, octave(low), octave(light) - octave(low))
+  prove value(high) == mantissa(high) * high_scale * light_scale * unit by {
     big.exponents_add(2, octave(light), octave(high) - octave(light))
   }
 
-  prove reaches(low, light, high, noise) == (left >= right * far) by {
+  // Undo the second shift, and then the first.
+  prove reaches(low, light, high, noise) == (left >= right * high_scale) by {
     shift_keeps_comparison(u32(left), u32(octave(high) - octave(light)), right)
   }
 
-  room = 256 * mantissa(light) - right * far
-  prove (low_part <= room) == (low_weight <= room * near) by {
+  room = 256 * mantissa(light) - right * high_scale
+  prove (low_part <= room) == (low_weight <= room * light_scale) by {
     if low_weight > 0 {
       shift_keeps_comparison(u32(low_weight - 1), u32(octave(light) - octave(low)), room)
     }
   }
 
   prove 256 * (value(light) - value(low)) - noise * (value(high) - value(low))
-    == (room * near - low_weight) * unit
-}
-
-proof fn value_in_parts(bits: u32) {
-  require bits <= white_bits
-
-  claim value(bits) == mantissa(bits) * power(2, octave(bits))
+    == (room * light_scale - low_weight) * unit
 }
 
 proof fn shift_keeps_comparison(n: u32, count: u32, whole: Int) {
   claim (shift_rounding_down(n, count) >= whole) == (n >= whole * power(2, count))
-
-  if count < 32 {
-    big.power_of_two_is_shift(count)
-  } else {
-    big.power_of_two_is_monotonic(32, count)
-  }
 }
 
 // A float is mantissa * 2^octave times the smallest float.
