@@ -30,7 +30,36 @@ demo/main.stet is a longer example, which `stet build demo/main.stet` builds.
 | `encode_row(lights, edit levels)`, `decode_row(levels, edit lights)` | Convert a row of u16 levels. The two rows have to be the same size. |
 | `encode_bytes`, `decode_bytes` | Do the same for u8 levels. `encode_bytes` requires a `max_level` of at most 255. |
 
-A level above `max_level` fails with `NoSuchLevel`. Every sample in those rows goes through the curve, so use the calls below for rows with alpha.
+A level above `max_level` fails with `NoSuchLevel`. Every sample in those rows goes through the curve, so rows with alpha have their own calls, below.
+
+## Dithering
+A smooth shadow shows bands once it's rounded to 8 bits. To hide them, give each light a byte of noise when you save it:
+
+```stet
+import paint/brightness { Curve, Table }
+
+fn main() {
+  srgb = Table(Curve.srgb(), 255)
+  shadow = List.filled(8, F32(0.01))  // This is about halfway from level 25 to 26.
+  noise: List<u8> = [16, 144, 80, 208, 48, 176, 112, 240]
+
+  var row = List.filled(shadow.size, u8(0))
+  srgb.encode_dithered_bytes(shadow, noise, edit row)
+  Console.print("{row.map(level => Int(level))}")  // [26, 25, 26, 25, 26, 25, 26, 25]
+}
+```
+
+| Call | What it does |
+|-|-|
+| `encode_dithered(light, noise)` | Returns one of the two levels whose decoded lights this light lies between. |
+| `encode_dithered_row(lights, noise, edit levels)` | Does that for a row of u16 levels. The three rows have to be the same size. |
+| `encode_dithered_bytes` | Does the same for u8 levels, and requires a `max_level` of at most 255. |
+
+These work for every table, with no preparation. Rows with alpha can't be dithered yet.
+
+- **A light's share** is how far it lies from the lower level's decoded light to the upper's, as an exact fraction of that gap. It gets the upper level if its share is at least the noise divided by 256, so a tie goes up.
+- **A level's own decoded light keeps that level,** even with noise 0, which ties with its share. So saving never changes a sample that wasn't edited, and black stays black.
+- **Light that's out of range** gets 0 if it's below what level 0 decodes to, and the highest level if it's above what that decodes to. Negative light and NaN count as 0.
 
 ## Rows with alpha
 A pixel is `:rgba`, which is three colors and then alpha, or `:gray_alpha`. Stored pixels are always straight, as in PNG, and alpha has the same highest level as the colors. The floats can be straight or premultiplied. This loads a layer, blends it over another, and saves the result:
@@ -111,6 +140,18 @@ The size of the exponent's terms hardly matters, so a gamma from a PNG or ICC fi
 
 A table of over 4,096 levels usually saves memory by not listing its boundaries, and `darkest` then takes about 20 ns to find one.
 
+### Dithered
+A row is encoded as usual, and a second pass looks up the decoded lights on both sides of each sample (dither.stet). Its share is then compared with its noise in integers (shares.stet).
+
+These times are from bench/main.stet, for the same 4K RGB frame. The machine was slower than for the times above, and took 117 ms to encode it with `pow`, undithered.
+
+| sRGB | Plain | Dithered | Dithered without AVX-512 |
+|-|-|-|-|
+| 8 bits | 11 ms | 47 ms | 83 ms |
+| 16 bits | 19 ms | 54 ms | 94 ms |
+
+Dithering that frame one light at a time takes about 420 ms, so use rows where you can.
+
 ### With alpha
 A premultiplied color is divided in floats and looked up (colors.stet). Only if that lands within a float of a boundary is it compared, in integers, with the first quotient of two floats that's past the boundary. `Premultiplied` finds those quotients beforehand (threshold.stet).
 
@@ -128,7 +169,7 @@ Over several runs, gray and RGBA rows took 1.1 to 1.7 times as long as plain one
 Preparing sRGB for premultiplied rows takes another 0.2 ms and 11 KB at 8 bits, or 45 ms and 1.3 MB at 16 bits. Most curves take about as long as their table did. The slowest that have been tried are nearly logarithms, with 32-bit terms, and take up to 4 s at 16 bits. A Table does none of that work, and only keeps its curve's four fractions for it.
 
 ## What's proved, and what's tested
-The claims are in brightness.stet, straight.stet, premultiplied.stet and proved.stet, and meaning.stet defines the exact curve for them.
+The claims are in brightness.stet, dither.stet, straight.stet, premultiplied.stet and proved.stet, and meaning.stet defines the exact curve for them.
 
 Proved, for every table and every float:
 - `encode` gives the level that the exact curve rounds to, with ties, NaN and light that's out of range as described above.
@@ -141,6 +182,13 @@ Proved, for every table and every float:
 Proved, for every curve:
 - It gets no table if its toe or its power part slopes down, or if it falls at the joint by more than 1/65535 or across a boundary.
 - It's only refused for a fault that it has. If that's `:skips_level`, then no float rounds to the level that's named. An offset below -1 always counts as a fault, even if the toe ends at 1 and leaves the power part no room to fall.
+
+Proved, for dithering with every table, float and noise:
+- A light gets the level that its exact share calls for, with ties, NaN and light that's out of range as described above.
+- That level is never more than one away from the plain one. With the same noise, brighter light never gets a lower level.
+- Decoding a level and dithering it gives that level.
+- A row is dithered as its samples would be singly, so a level depends only on its own light and noise.
+- These calls end, never allocate, and don't panic if their requirements are met.
 
 Proved, for every row with alpha:
 - Alpha gets the level of its exact value, and straight colors convert as plain ones do.
@@ -160,7 +208,7 @@ Where the proofs stop:
 - The claims state the curve in whole powers. For the exponent p/q, that's proved to agree with the formula at every light that's a fraction to the power q, and never to fall in between. No claim mentions an irrational number.
 - Building a Table or a Premultiplied is proved to end, but that it doesn't panic is only tested, and so are its time and memory. Its indexes and arithmetic are checked at run time where they aren't proved safe.
 - The standard curves' constants, and that a Fraction is in its lowest terms, are only tested.
-- That two rows are the same size and have whole pixels, and that encoding bytes has a table of bytes, are checked at run time. A call that breaks one of those panics.
+- That a call's rows are the same size and have whole pixels, and that encoding bytes has a table of bytes, are checked at run time. A call that breaks one of those panics.
 - No claim or test says that a row evaluates no power. Only the benchmarks would show one.
 
 These tests don't use the claims' definitions, so they'd notice a slip in those:
@@ -168,4 +216,4 @@ These tests don't use the claims' definitions, so they'd notice a slip in those:
 - test/quotients.stet prepares the five standard curves and five gammas from 1 to 3, at each bit depth. At up to about 1,000 boundaries of each table, it checks the nearest quotient of floats on either side against the formula's powers in full. It also takes every level there and back under some alphas. Built and run by hand with `all`, it tries every boundary.
 - Generated curves have their boundaries, decoded lights and refusals compared with their formula, and generated boundaries and rows are compared with a plain version.
 - Curves with the longest terms are walked up to a near tie, at a boundary and at the joint, and have to build within a test's time.
-- slow/every_float.stet encodes all 2^32 floats with six tables, in rows and singly, and checks each against the boundaries. It's built and run by hand.
+- slow/every_float.stet encodes all 2^32 floats with six tables, in rows and singly, and checks each against the boundaries. It also dithers them in rows, with the noise on each side of their shares. It's built and run by hand.
