@@ -180,35 +180,37 @@ Proved, for every table and every float:
 - All those calls end, and none of them panics if its requirements are met.
 
 Proved, for every curve:
-- It gets no table if its toe or its power part slopes down, or if it falls at the joint by more than 1/65535 or across a boundary.
+- It gets no table if its toe or its power part slopes down. Nor does it if it falls at the joint by more than 1/65535, or across a boundary between levels.
 - It's only refused for a fault that it has. If that's `:skips_level`, then no float rounds to the level that's named. An offset below -1 always counts as a fault, even if the toe ends at 1 and leaves the power part no room to fall.
 
 Proved, for dithering with every table, float and noise:
-- A light gets the level that its exact share calls for, with ties, NaN and light that's out of range as described above.
-- That level is never more than one away from the plain one. With the same noise, brighter light never gets a lower level.
-- Decoding a level and dithering it gives that level.
+- A light between two levels' decoded lights gets the level that its exact share calls for, and a tie goes up. NaN and light that's out of range get the levels described above.
+- Decoding a level and dithering it gives that level, even with noise 0.
+- A dithered level is never more than one away from the plain one. With the same noise, brighter light never gets a lower level.
 - A row is dithered as its samples would be singly, so a level depends only on its own light and noise.
 - These calls end, never allocate, and don't panic if their requirements are met.
 
 Proved, for every row with alpha:
-- Alpha gets the level of its exact value, and straight colors convert as plain ones do.
+- Alpha's level is its exact value times `max_level`, rounded. Straight colors convert as plain ones do.
 - A pixel's answer depends on nothing but that pixel.
 - Decoding fails exactly when a level is too high. It then fails with the highest, and nothing is written.
 - These calls end, never allocate, and don't panic if their requirements are met.
 
-Proved, supposing that a float product or quotient is within one float of the exact one:
-- A premultiplied color gets the level of its exact quotient, so under the same alpha a brighter one never gets a lower level. A pixel whose alpha's level is 0 becomes zeros instead.
+Proved, for rows with alpha, supposing that multiplying or dividing floats is never off by more than one float:
+- A premultiplied color gets the level of its exact quotient by alpha, where alpha above 1 counts as 1. So under the same alpha, a brighter color never gets a lower level. A pixel whose alpha's level is 0 becomes zeros instead.
 - A premultiplied color decodes to the float product if that encodes back, and otherwise to a float next to it that does.
 - Decoding a pixel and encoding it again gives the same pixel, straight or premultiplied, apart from those zeros.
 
 Where the proofs stop:
-- IEEE 754 promises what's supposed there, but the prover can't follow float arithmetic into its bits. floats.stet states it, along with the exact results for 0 and 1, and it's only tested.
-- That alpha decodes to the very nearest float is only tested, and so is that `Premultiplied` accepts the standard curves and gammas. It's proved to refuse by its rule and no other, but the code and that claim share the rule's function. They also share the one that finds a sample's alpha in a row.
+- That floats round so closely, and give exact results for 0 and 1, is only tested. IEEE 754 promises it, and floats.stet states it.
+- Which samples of a row make up a pixel, and which of them is its alpha, is only tested. All the rules for rows with alpha rest on that, since the code and the claims use the same functions for it (pixel.stet).
+- That alpha decodes to the very nearest float is only tested.
+- `Premultiplied` is proved to refuse a table just when its check finds a narrow level. That the check asks for three floats and 2^-108 is only tested, and so is that the standard curves and gammas pass it.
 - The code and the claims read a float's bits as a number with the same function, `Light.of_float`. That it gives the float's true value isn't proved, but test/float_values.stet tries it on every float from 0 to 1. For plain rows, the round trip and the order of levels don't rest on it.
-- The claims state the curve in whole powers. For the exponent p/q, that's proved to agree with the formula at every light that's a fraction to the power q, and never to fall in between. No claim mentions an irrational number.
-- Building a Table or a Premultiplied is proved to end, but that it doesn't panic is only tested, and so are its time and memory. Its indexes and arithmetic are checked at run time where they aren't proved safe.
+- The claims avoid irrational numbers by raising both sides of the power part's formula to whole powers. That form is proved never to slope down, and to agree with the formula at lights that come as close as you like to any other. The last step, that the two then agree at every light, is left to ordinary algebra.
+- Building a Table or a Premultiplied is proved to end, but that it doesn't panic is only tested, and so are its time and memory. So it isn't proved that every curve without a fault gets a table. Indexes and arithmetic are checked at run time where they aren't proved safe.
 - The standard curves' constants, and that a Fraction is in its lowest terms, are only tested.
-- That a call's rows are the same size and have whole pixels, and that encoding bytes has a table of bytes, are checked at run time. A call that breaks one of those panics.
+- A call's requirements are checked at run time, and it panics if one isn't met. Its rows have to be the same size and have whole pixels, and encoding to bytes needs a `max_level` of at most 255.
 - No claim or test says that a row evaluates no power. Only the benchmarks would show one.
 
 These tests don't use the claims' definitions, so they'd notice a slip in those:
