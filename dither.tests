@@ -54,6 +54,17 @@ test "a decoded level is dithered to itself, though noise 0 raises the very next
   }
 }
 
+test "no noise moves the floats beside a level's light, or the faintest light" {
+  expect srgb8.decode(100) == 0.127437681
+  for noise in u8(0)..=255 {
+    for light in [F32(0.127437666), 0.127437681, 0.127437696] {
+      expect srgb8.encode_dithered(light, noise) == 100
+    }
+
+    expect srgb8.encode_dithered(1e-30, noise) == 0
+  }
+}
+
 // The rule as it's worded, with a search through the decoded lights and no use of the plain level.
 fn Table.slowly_dithered(self, sample: F32, noise: u8) -> Int {
   light = if sample > 0.0 { sample } else { F32(0.0) }
@@ -144,6 +155,21 @@ test "a row that's loaded and saved with dither doesn't creep" {
   for table in varied_tables {
     levels = List.filled_by(table.max_level + 1, level => u16(level))
     lights = levels.map(level => table.decode(level))
+    expect table.dithered(lights, List.filled(lights.size, noise)) == levels
+  }
+}
+
+test "nor does a flat area that's blurred in between" {
+  table = Table(Curve.srgb(), each(255, 1023, 4095))
+  levels = List.filled_by(table.max_level + 1, level => u16(level))
+  lights = levels.map(level => {
+    var sum = F32(0.0)
+    for _ in 0..9 { sum += table.decode(level) }
+    sum / 9.0
+  })
+
+  for noise in u8(0)..=255 {
+    expect lights.map(light => table.encode_dithered(light, noise)) == levels
     expect table.dithered(lights, List.filled(lights.size, noise)) == levels
   }
 }
