@@ -116,6 +116,16 @@ test "odd tables dither by the rule, within one of the plain level" (
   }
 }
 
+test "the noises that raise a light are in proportion to its share" (place: u16, step: u16) {
+  for table in varied_tables {
+    level = place % u16(table.max_level)
+    (low, high) = (F64(table.decode(level)), F64(table.decode(level + 1)))
+    light = F32(low + (high - low) * F64(step) / 65_535.0)
+    raised = List.filled_by(256, noise => table.encode_dithered(light, u8(noise)) - level).sum()
+    expect (F64(raised) / 256.0 - (F64(light) - low) / (high - low)).abs() <= 1.0 / 512.0
+  }
+}
+
 // Dithers a row to 16-bit levels, and checks that a row of bytes would agree.
 fn Table.dithered(self, lights: [F32], noise: [u8]) -> List<u16> {
   var levels = List.filled(lights.size, u16(9)), bytes = List.filled(lights.size, u8(9))

@@ -125,6 +125,46 @@ pub proof fn dithering_goes_by_the_exact_share(table: Table, light: F32, noise: 
   shares.reaches_is_exact(low.bits(), light.bits(), high.bits(), noise)
 }
 
+// A caller's rounding errors are far smaller than this, so they don't make colors creep.
+pub proof fn light_near_a_level_keeps_it(table: Table, light: F32, noise: u8, lower: u16) {
+  require lower < table.max_level
+
+  (low, high) = (table.decode(lower), table.decode(lower + 1))
+
+  require low <= light <= high
+
+  (level, gap) = (table.encode_dithered(light, noise), counted(high) - counted(low))
+
+  claim if 512 * (counted(light) - counted(low)) < gap { level == lower }
+  claim if 512 * (counted(high) - counted(light)) < gap { level == lower + 1 }
+
+  if low < light < high {
+    dithering_goes_by_the_exact_share(table, light, noise, lower)
+  }
+}
+
+// How many of the noises below `end` give a light this level.
+spec fn noises_giving(table: Table, light: F32, level: Int, end: Int) -> Int {
+  require end <= 256
+
+  if end <= 0 { return 0 }
+  last = table.encode_dithered(light, u8(end - 1))
+  noises_giving(table, light, level, end - 1) + Int(last == level)
+}
+
+// The fraction of all noises that raise a light is within 1/512 of its share.
+pub proof fn dithering_leans_neither_way(table: Table, light: F32, lower: u16) {
+  require lower < table.max_level
+
+  (low, high) = (table.decode(lower), table.decode(lower + 1))
+
+  require low <= light <= high
+
+  (part, gap) = (counted(light) - counted(low), counted(high) - counted(low))
+
+  claim -gap <= 2 * noises_giving(table, light, lower + 1, 256) * gap - 512 * part <= gap
+}
+
 pub proof fn dithering_stops_at_the_ends(table: Table, light: F32, noise: u8) {
   level = table.encode_dithered(light, noise)
 
