@@ -1,7 +1,7 @@
 # Notes
 
 ## Open questions
-- Should noise 0 raise a light that's exactly what a level decodes to? Its share is 0, which ties with that noise, and the dithering ticket says that a tie goes up. But then each save would brighten one in 256 of the samples that nobody had touched, black included. That breaks rule 2, so such a light keeps its level. Every other tie goes up.
+None.
 
 ## Rules that must always hold
 1. Unless it's dithered, every float gets the level that the exact curve would round it to.
@@ -12,8 +12,10 @@
 6. Any curve gets its table or its refusal promptly, however long its terms. So does premultiplied use of a table, and only callers who ask for that pay to prepare it.
 7. Decoding a pixel with alpha and encoding it again gives the same pixel, except that a premultiplied one with alpha 0 becomes zeros.
 8. A premultiplied color that's stored with an alpha above 0 gets the level of its exact quotient by the float alpha. So under the same alpha, a brighter color never gets a lower level.
-9. A dithered light that's strictly between the decoded lights of two neighboring levels gets the upper if its exact share of that gap is at least its noise over 256, and otherwise the lower. Negative light and NaN count as 0, and light beyond the first or last decoded light gets that level. This works for every table, with no preparation.
+9. A dithered light that's between the decoded lights of two neighboring levels gets the upper if its exact share of that gap is at least (noise + 1/2) / 256, and otherwise the lower. Negative light and NaN count as 0, and light beyond the first or last decoded light gets that level. This works for every table, with no preparation.
 10. A dithered level is never more than one away from the plain level.
+11. A light that's less than 1/512 of its gap from a level's decoded light, on either side, keeps that level with any noise.
+12. Dithering leans neither way. Over all 256 noises, the fraction that raise a light is within 1/512 of its share.
 
 ## Other rules
 - Light and alpha are 32-bit floats.

@@ -57,8 +57,9 @@ fn main() {
 
 These work for every table, with no preparation. Rows with alpha can't be dithered yet.
 
-- **A light's share** is how far it lies from the lower level's decoded light to the upper's, as an exact fraction of that gap. It gets the upper level if its share is at least the noise divided by 256, so a tie goes up.
-- **A level's own decoded light keeps that level,** even with noise 0, which ties with its share. So saving never changes a sample that wasn't edited, and black stays black.
+- **A light's share** is how far it lies from the lower level's decoded light to the upper's, as an exact fraction of that gap. It gets the upper level if its share is at least (noise + 1/2) / 256, so a tie goes up. Over all 256 noises, the fraction that raise it is within 1/512 of its share.
+- **Light that's less than 1/512 of its gap from a level's decoded light keeps that level,** with any noise. So saving never changes a sample that wasn't edited, or that an edit only rounded a little, and black stays black.
+- **At 16 bits, your own rounding can still move a level, up or down,** since a float or two can be over 1/512 of a gap. With sRGB, a light can safely be off by 195 floats at 8 bits, 48 at 10 bits and 12 at 12 bits. At 16 bits, one float is too many for about a sixth of the levels, and two for most. Plain encoding leaves about half a gap of room.
 - **Light that's out of range** gets 0 if it's below what level 0 decodes to, and the highest level if it's above what that decodes to. Negative light and NaN count as 0.
 
 ## Rows with alpha
@@ -185,7 +186,8 @@ Proved, for every curve:
 
 Proved, for dithering with every table, float and noise:
 - A light between two levels' decoded lights gets the level that its exact share calls for, and a tie goes up. NaN and light that's out of range get the levels described above.
-- Decoding a level and dithering it gives that level, even with noise 0.
+- Decoding a level and dithering it gives that level. So does any light that's less than 1/512 of its gap from that one, on either side.
+- Over all 256 noises, the fraction that raise a light is within 1/512 of its share.
 - A dithered level is never more than one away from the plain one. With the same noise, brighter light never gets a lower level.
 - A row is dithered as its samples would be singly, so a level depends only on its own light and noise.
 - These calls end, never allocate, and don't panic if their requirements are met.

@@ -6,9 +6,9 @@
 part of brightness
 
 // Returns one of the two levels whose decoded lights this light lies between. It's the upper if the
-// light's exact share of that gap is at least noise / 256.
+// light's exact share of that gap is at least (noise + 1/2) / 256.
 //
-// A level's own decoded light keeps that level with any noise, even 0, so colors don't creep.
+// So light that's less than 1/512 of a gap from a level's keeps that level, and colors don't creep.
 // Negative light and NaN count as 0, and light beyond the first or last level's gets that level.
 pub fn Table.encode_dithered(self, light: F32, noise: u8) -> u16 {
   claim never allocates
@@ -80,8 +80,6 @@ inline fn Table.dither(self, plain: u32, light: F32, noise: u8) -> u32 {
   other = if bits < plain_bits { max(plain, 1) - 1 } else { min(plain + 1, u32(@max_level)) }
   other_bits = @palette.lights[other].bits()
   (low, high) = (min(plain_bits, other_bits), max(plain_bits, other_bits))
-
-  // A share of 0 ties with noise 0, but raising it would make colors creep.
-  goes_up = (bits > low) & shares.reaches(low, bits.clamp(low, high), high, noise)
+  goes_up = shares.reaches(low, bits.clamp(low, high), high, noise)
   if goes_up { max(plain, other) } else { min(plain, other) }
 }

@@ -7,13 +7,22 @@ test "a light gets the upper level until the noise passes its share" {
 
 test "a share that ties with the noise goes up" {
   linear = Table(Curve { exponent: Fraction(1) }, 4)
-  expect linear.encode_dithered(0.375, 128) == 2 and linear.encode_dithered(0.375, 129) == 1
-  expect linear.encode_dithered(0.37499997, 128) == 1
+  expect linear.encode_dithered(0.375, 127) == 2 and linear.encode_dithered(0.375, 128) == 1
+  ties: List<(u8, F32, F32)> = [
+    (0, 0.250488281, 0.250488251),
+    (128, 0.375488281, 0.375488251),
+    (255, 0.499511719, 0.499511689),
+  ]
+
+  for (noise, tie, below) in ties {
+    expect linear.encode_dithered(tie, noise) == 2 and linear.encode_dithered(below, noise) == 1
+    expect linear.dithered([tie, below], [noise, noise]) == [2, 1]
+  }
 }
 
 test "a share isn't rounded as floats would round it" {
-  light = F32(0.0000106708703)
-  expect srgb8.encode_dithered(light, 8) == 1 and srgb8.encode_dithered(light, 9) == 0
+  light = F32(0.0000100780444)
+  expect srgb8.encode_dithered(light, 7) == 1 and srgb8.encode_dithered(light, 8) == 0
 }
 
 test "16-bit levels are dithered too" {
@@ -46,11 +55,11 @@ test "no noise moves black, white or light that's out of range" {
   }
 }
 
-test "a decoded level is dithered to itself, though noise 0 raises the very next float" {
+test "a decoded level is dithered to itself, and so is the very next float" {
   for level in u16(0)..255 {
     light = srgb8.decode(level)
     for noise in u8(0)..=255 { expect srgb8.encode_dithered(light, noise) == level }
-    expect srgb8.encode_dithered(light.nextafter(1.0), 0) == level + 1
+    expect srgb8.encode_dithered(light.nextafter(1.0), 0) == level
   }
 }
 
@@ -69,12 +78,13 @@ test "no noise moves the floats beside a level's light, or the faintest light" {
 fn Table.slowly_dithered(self, sample: F32, noise: u8) -> Int {
   light = if sample > 0.0 { sample } else { F32(0.0) }
   lower = @palette.lights.find_last_where(decoded => decoded <= light) else return 0
-  if lower == @max_level or light == @palette.lights[lower] { return lower }
+  if lower == @max_level { return lower }
 
   // Each product is exact in an F64. So is the difference, unless it's negative and so can't
   // matter.
   (low, high) = (F64(@palette.lights[lower]), F64(@palette.lights[lower + 1]))
-  lower + Int(256.0 * F64(light) - F64(noise) * high >= (256.0 - F64(noise)) * low)
+  turn = F64(noise) + 0.5
+  lower + Int(256.0 * F64(light) - turn * high >= (256.0 - turn) * low)
 }
 
 const varied_tables: List<Table> = [
@@ -105,7 +115,7 @@ test "odd tables dither by the rule, within one of the plain level" (
   for table in varied_tables {
     level = place % u16(table.max_level)
     (low, high) = (table.decode(level), table.decode(level + 1))
-    turn = low + (high - low) * F32(noise) / 256.0
+    turn = low + (high - low) * (F32(noise) + 0.5) / 256.0
     for near in [odd_light, low, turn, table.darkest(level + 1), high] {
       for light in [near.nextafter(-1.0), near, near.nextafter(2.0)] {
         dithered = table.encode_dithered(light, noise)

@@ -70,6 +70,15 @@ pub proof fn values_rise(low: Bits, high: Bits) {
   }
 }
 
+pub proof fn values_differ(low: Bits, high: Bits) {
+  require low < high
+
+  claim value(low) < value(high)
+
+  step_is_small(low)
+  values_rise(low + 1, high)
+}
+
 // A float is its mantissa over a power of two.
 pub proof fn value_is_fraction(bits: Bits) {
   light = Light.of_float(bits)

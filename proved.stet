@@ -116,13 +116,19 @@ pub proof fn dithering_goes_by_the_exact_share(table: Table, light: F32, noise: 
 
   (low, high) = (table.decode(lower), table.decode(lower + 1))
 
-  require low < light < high
+  require low <= light <= high
 
-  goes_up = 256 * (counted(light) - counted(low)) >= noise * (counted(high) - counted(low))
+  goes_up =
+    512 * (counted(light) - counted(low)) >= (2 * noise + 1) * (counted(high) - counted(low))
 
   claim table.encode_dithered(light, noise) == if goes_up { lower + 1 } else { lower }
 
-  shares.reaches_is_exact(low.bits(), light.bits(), high.bits(), noise)
+  shares.reaches_is_exact(low.bits(), u32(clamped(light)), high.bits(), noise)
+  floats.values_differ(low.bits(), high.bits())
+  if light == low { levels_survive_a_dithered_round_trip(table, lower, noise) }
+  if light == high {
+    levels_survive_a_dithered_round_trip(table, u16(lower + 1), noise)
+  }
 }
 
 // A caller's rounding errors are far smaller than this, so they don't make colors creep.
@@ -138,9 +144,8 @@ pub proof fn light_near_a_level_keeps_it(table: Table, light: F32, noise: u8, lo
   claim if 512 * (counted(light) - counted(low)) < gap { level == lower }
   claim if 512 * (counted(high) - counted(light)) < gap { level == lower + 1 }
 
-  if low < light < high {
-    dithering_goes_by_the_exact_share(table, light, noise, lower)
-  }
+  dithering_goes_by_the_exact_share(table, light, noise, lower)
+  floats.values_differ(low.bits(), high.bits())
 }
 
 // How many of the noises below `end` give a light this level.
@@ -163,6 +168,33 @@ pub proof fn dithering_leans_neither_way(table: Table, light: F32, lower: u16) {
   (part, gap) = (counted(light) - counted(low), counted(high) - counted(low))
 
   claim -gap <= 2 * noises_giving(table, light, lower + 1, 256) * gap - 512 * part <= gap
+
+  floats.values_rise(low.bits(), clamped(light))
+  floats.values_rise(clamped(light), high.bits())
+  floats.values_differ(low.bits(), high.bits())
+  lowest_noises_raise(table, light, lower, 256)
+}
+
+// The noises that raise a light are the lowest ones, so their count is the first that doesn't.
+proof fn lowest_noises_raise(table: Table, light: F32, lower: u16, end: Int) {
+  require lower < table.max_level, 0 <= end <= 256
+
+  (low, high) = (table.decode(lower), table.decode(lower + 1))
+
+  require low <= light <= high
+
+  (part, gap) = (counted(light) - counted(low), counted(high) - counted(low))
+  count = noises_giving(table, light, lower + 1, end)
+
+  claim 0 <= count <= end
+  claim count == 0 or 512 * part >= (2 * count - 1) * gap
+  claim count == end or 512 * part < (2 * count + 1) * gap
+
+  if end > 0 {
+    lowest_noises_raise(table, light, lower, end - 1)
+    dithering_goes_by_the_exact_share(table, light, u8(end - 1), lower)
+    floats.values_differ(low.bits(), high.bits())
+  }
 }
 
 pub proof fn dithering_stops_at_the_ends(table: Table, light: F32, noise: u8) {
@@ -170,12 +202,20 @@ pub proof fn dithering_stops_at_the_ends(table: Table, light: F32, noise: u8) {
 
   claim if light.is_nan() or light <= table.decode(0) { level == 0 }
   claim if light >= table.decode(u16(table.max_level)) { level == table.max_level }
+
+  levels_survive_a_dithered_round_trip(table, 0, noise)
 }
 
 pub proof fn levels_survive_a_dithered_round_trip(table: Table, level: u16, noise: u8) {
   require level <= table.max_level
 
   claim table.encode_dithered(table.decode(level), noise) == level
+
+  if level < table.max_level {
+    (low, high) = (table.decode(level).bits(), table.decode(level + 1).bits())
+    shares.reaches_is_exact(low, low, high, noise)
+    floats.values_differ(low, high)
+  }
 }
 
 pub proof fn dithering_is_within_one_level(table: Table, light: F32, noise: u8) {
@@ -191,9 +231,11 @@ pub proof fn brighter_is_never_dithered_lower(table: Table, dark: F32, bright: F
 
   // The darker could only get the higher level if both lights were in the gap above this one.
   lower = table.encode_dithered(bright, noise)
-  if lower < table.max_level and table.decode(lower) < dark and bright < table.decode(lower + 1) {
+  if lower < table.max_level and table.decode(lower) <= dark and bright <= table.decode(lower + 1) {
     dithering_goes_by_the_exact_share(table, dark, noise, lower)
     dithering_goes_by_the_exact_share(table, bright, noise, lower)
     floats.values_rise(clamped(dark), clamped(bright))
   }
+
+  dithering_stops_at_the_ends(table, dark, noise)
 }

@@ -6,59 +6,98 @@ import big { power }
 import ./exact { least_normal_bits, white_bits }
 import ./floats { value }
 
-// Whether light - low is at least noise / 256 of high - low. It takes the floats' bits.
+// Whether light - low is at least (noise + 1/2) / 256 of high - low. It takes the floats' bits.
 pub inline fn reaches(low: u32, light: u32, high: u32, noise: u8) -> Bool {
   require low <= light <= high
 
   claim never panics
 
-  // That's when 256 * light - (256 - noise) * low >= noise * high. Each step changes to the units
-  // of a brighter float, and rounds the left side down. The right is whole, so nothing is lost.
-  low_part = shift_rounding_up((256 - u32(noise)) * mantissa(low), octave(light) - octave(low))
-  rest = shift_rounding_down(256 * mantissa(light) - low_part, octave(high) - octave(light))
-  rest >= u32(noise) * mantissa(high)
+  // That's when 256 * light - (255 - noise + 1/2) * low >= (noise + 1/2) * high. Each step changes
+  // to the units of a brighter float, and rounds the left side down.
+  (first_shift, second_shift) = (octave(light) - octave(low), octave(high) - octave(light))
+  low_weight = (255 - u32(noise)) * mantissa(low) + (mantissa(low) + 1) / 2
+  left = 256 * mantissa(light) - shift_rounding_up(low_weight, first_shift)
+  rest = shift_rounding_down(left, second_shift)
+
+  // The right side is a whole number of halves, so it matters whether the last step dropped half a
+  // unit or more. Working in halves throughout would take 33 bits.
+  halves = if second_shift > 0 {
+    shift_rounding_down(left, second_shift - 1)
+  } else if first_shift > 0 {
+    shift_rounding_up(low_weight, first_shift - 1)
+  } else {
+    mantissa(low)
+  }
+
+  rest >= u32(noise) * mantissa(high) + (mantissa(high) + 1 - halves % 2) / 2
 }
 
 pub proof fn reaches_is_exact(low: u32, light: u32, high: u32, noise: u8) {
   require low <= light <= high <= white_bits
 
   claim reaches(low, light, high, noise)
-    == (256 * (value(light) - value(low)) >= noise * (value(high) - value(low)))
+    == (512 * (value(light) - value(low)) >= (2 * noise + 1) * (value(high) - value(low)))
 
-  low_weight = (256 - u32(noise)) * mantissa(low)
-  low_part = shift_rounding_up(low_weight, octave(light) - octave(low))
-  left = 256 * mantissa(light) - low_part
-  right = u32(noise) * mantissa(high)
+  // These count in halves.
+  (first_shift, second_shift) =
+    (u32(octave(light) - octave(low)), u32(octave(high) - octave(light)))
+  low_weight = (511 - 2 * noise) * mantissa(low)
+  low_part = divided_rounding_up(low_weight, first_shift)
+  left = 512 * mantissa(light) - low_part
+  right = (2 * noise + 1) * mantissa(high)
 
   // The darkest float's unit, and how many times larger each next float's is.
-  (unit, light_scale, high_scale) = (
-    power(2, octave(low)),
-    power(2, octave(light) - octave(low)),
-    power(2, octave(high) - octave(light)),
-  )
+  (unit, light_scale, high_scale) =
+    (power(2, octave(low)), power(2, first_shift), power(2, second_shift))
 
   prove value(light) == mantissa(light) * light_scale * unit by {
-    big.exponents_add(2, octave(low), octave(light) - octave(low))
+    big.exponents_add(2, octave(low), first_shift)
   }
 
   prove value(high) == mantissa(high) * high_scale * light_scale * unit by {
-    big.exponents_add(2, octave(light), octave(high) - octave(light))
+    big.exponents_add(2, octave(light), second_shift)
   }
 
   // Undo the second shift, and then the first.
+  whole_weight = u32((255 - noise) * mantissa(low) + (mantissa(low) + 1) / 2)
+  prove whole_weight == (low_weight + 1) / 2
+  shift_up_keeps_half(whole_weight, first_shift, low_weight)
+  whole_left = u32(256 * mantissa(light) - shift_rounding_up(whole_weight, first_shift))
+  prove whole_left == left / 2
   prove reaches(low, light, high, noise) == (left >= right * high_scale) by {
-    shift_keeps_comparison(u32(left), u32(octave(high) - octave(light)), right)
-  }
-
-  room = 256 * mantissa(light) - right * high_scale
-  prove (low_part <= room) == (low_weight <= room * light_scale) by {
-    if low_weight > 0 {
-      shift_keeps_comparison(u32(low_weight - 1), u32(octave(light) - octave(low)), room)
+    if second_shift > 0 {
+      shift_keeps_comparison(whole_left, u32(second_shift - 1), right)
+      shift_halves(whole_left, u32(second_shift - 1))
     }
   }
 
-  prove 256 * (value(light) - value(low)) - noise * (value(high) - value(low))
+  room = 512 * mantissa(light) - right * high_scale
+  prove (low_part <= room) == (low_weight <= room * light_scale)
+  prove 512 * (value(light) - value(low)) - (2 * noise + 1) * (value(high) - value(low))
     == (room * light_scale - low_weight) * unit
+}
+
+spec fn divided_rounding_up(n: Int, count: u32) -> Int { n.ceil_div(power(2, count)) }
+
+proof fn shift_halves(n: u32, count: u32) {
+  require count < 256
+
+  claim shift_rounding_down(n, u32(count + 1)) == shift_rounding_down(n, count) / 2
+}
+
+proof fn shift_up_keeps_half(half: u32, count: u32, n: Int) {
+  require n >= 0, half == (n + 1) / 2, count < 256
+
+  claim shift_rounding_up(half, count) == (divided_rounding_up(n, count) + 1) / 2
+  claim if count > 0 {
+    shift_rounding_up(half, u32(count - 1)) == divided_rounding_up(n, count)
+  }
+
+  if count > 0 and half > 0 {
+    shift_halves(u32(half - 1), u32(count - 1))
+    shift_keeps_comparison(u32(half - 1), u32(count - 1), divided_rounding_up(n, count))
+    shift_keeps_comparison(u32(half - 1), u32(count - 1), divided_rounding_up(n, count) - 1)
+  }
 }
 
 proof fn shift_keeps_comparison(n: u32, count: u32, whole: Int) {

@@ -9,7 +9,7 @@ fn in_full(bits: Bits) -> Integer {
 
 fn plain_reaches(low: Bits, light: Bits, high: Bits, noise: u8) -> Bool {
   (part, gap) = (in_full(light).sub(in_full(low)), in_full(high).sub(in_full(low)))
-  part.mul_int(256).compare(gap.mul_int(noise)) >= 0
+  part.mul_int(512).compare(gap.mul_int(2 * Int(noise) + 1)) >= 0
 }
 
 // Tries the floats at both ends of a gap, and on both sides of where their share meets the noise.
@@ -43,7 +43,7 @@ test "so is one that starts at 0 or a subnormal float, or spans about a word's w
 }
 
 test "the faintest float at the low end breaks a tie" {
-  half = F32(0.5).bits()
-  expect reaches(0, half, white_bits, 128)
-  expect not reaches(1, half, white_bits, 128)
+  tie = F32(128.5 / 256.0).bits()
+  expect reaches(0, tie, white_bits, 128)
+  expect not reaches(1, tie, white_bits, 128)
 }

@@ -45,7 +45,7 @@ fn check_every_dithered_float(table: Table, extra_noise: Int) {
       while lower < table.max_level and decoded[lower + 1] <= light { lower += 1 }
       if lower < table.max_level and light > decoded[lower] {
         last = last_raising_noise(decoded[lower], light, decoded[lower + 1])
-        noise[i] = u8(min(last + extra_noise, 255))
+        noise[i] = u8((last + extra_noise).clamp(0, 255))
         expected[i] = lower + u16(noise[i] <= last)
       } else {
         noise[i] = u8(255 * extra_noise)
@@ -58,10 +58,12 @@ fn check_every_dithered_float(table: Table, extra_noise: Int) {
   }
 }
 
-// The quotient is only a guess. The products are exact, and so is a difference that isn't negative.
+// Returns -1 if no noise raises the light. The quotient is only a guess. The products are exact,
+// and so is a difference that isn't negative.
 fn last_raising_noise(low: F64, light: F64, high: F64) -> Int {
-  guess = (256.0 * (light - low) / (high - low)).round()
-  guess.to_int_clamped() - Int(256.0 * light - guess * high < (256.0 - guess) * low)
+  guess = (256.0 * (light - low) / (high - low)).floor()
+  turn = guess + 0.5
+  guess.to_int_clamped() - Int(256.0 * light - turn * high < (256.0 - turn) * low)
 }
 
 fn compare(lights: [F32], levels: [u16], expected: [u16]) {
