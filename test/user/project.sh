@@ -20,3 +20,15 @@ expect_release() {
     exit 1
   fi
 }
+
+# Copies every_call.stet into the program, below this line. It fails if that leaves out a call.
+add_every_call() {
+  echo "$1" >src/every_call.stet
+  sed 's|^import brightness|import paint/brightness|' "$package/test/user/every_call.stet" \
+    >>src/every_call.stet
+  sed -En 's/^pub (simd |inline )?fn (Table|Premultiplied)\.(\w+)\(self.*/\2.\3/p' "$package"/*.stet |
+    sed 's/^Table/table/; s/^Premultiplied/prepared/' |
+    while read -r call; do
+      grep -qF "$call(" src/every_call.stet || { echo "every_call.stet lacks $call" >&2; exit 1; }
+    done
+}
