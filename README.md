@@ -19,6 +19,8 @@ fn main() {
 }
 ```
 
+A table can also be a top-level constant, as in `const srgb = Table(Curve.srgb(), 255)`, and so can one that's prepared for premultiplied rows. It's then built with your program, which takes some seconds at 16 bits.
+
 demo/main.stet is a longer example, which `stet build demo/main.stet` builds.
 
 | Call | What it does |

@@ -60,8 +60,8 @@ pub type Table {
   palette: Palette,
 } where palette.lights.size == max_level + 1 and buckets.max_level == max_level
   // Each level starts just where the exact curve comes within half a level of it.
-  claim @buckets.starts.size == @max_level + 1
-  claim placing.are_exact(@buckets.starts, @curve, @max_level)
+  claim @buckets.starts().size == @max_level + 1
+  claim placing.are_exact(@buckets.starts(), @curve, @max_level)
   claim placing.rises_through_all(@curve, @max_level)
 
   claim every level, light in @palette.lights {
@@ -82,7 +82,7 @@ pub fn Table.new(curve: Curve, max_level: MaxLevel) -> Table fails Refusal {
   claim if succeeds {
     every level in 1..=max_level {
       result.palette.lights[level - 1].bits()
-        < result.buckets.starts[level]
+        < result.buckets.starts()[level]
         <= result.palette.lights[level].bits()
     }
   }
@@ -127,7 +127,7 @@ pub fn Table.decode(self, level: u16) -> F32 fails NoSuchLevel {
 pub fn Table.darkest(self, level: u16) -> F32 fails NoSuchLevel {
   claim fails == (level > @max_level)
   claim if fails error { error.level == level and error.max_level == @max_level }
-  claim if succeeds { result.bits() == @buckets.starts[level] }
+  claim if succeeds { result.bits() == @buckets.starts()[level] }
   claim never panics
   claim terminates
 
@@ -139,7 +139,7 @@ pub fn Table.darkest(self, level: u16) -> F32 fails NoSuchLevel {
 fn Table.start(self, level: u16) -> u32 {
   proved require level <= @max_level
 
-  claim result == @buckets.starts[level]
+  claim result == @buckets.starts()[level]
 
   if @buckets.kept_starts.get(level) is some(start) { return start }
   if level == 0 { return 0 }
@@ -150,7 +150,22 @@ fn Table.start(self, level: u16) -> u32 {
     @encode(F32.from_bits(u32(bits))) == level
   })
 
+  // A user's release proves this function again, and may not find its way without these.
+  proof @light_is_in_level(u16(level - 1))
+  proof @light_is_in_level(level)
+  proof @float_is_in_level(first)
+  proof @float_is_in_level(first - 1)
   u32(first)
+}
+
+proof fn Table.light_is_in_level(self, level: u16) {
+  require level <= @max_level
+
+  claim buckets.is_in_level(@buckets.starts(), @palette.lights[level].bits(), level)
+}
+
+proof fn Table.float_is_in_level(self, bits: Bits) {
+  claim buckets.is_in_level(@buckets.starts(), bits, @encode(F32.from_bits(u32(bits))))
 }
 
 // Encodes each light into the same place in `levels`.

@@ -7,7 +7,7 @@
 //
 // A bucket that has several boundaries is crowded. Its floats are searched for.
 
-part colors
+part colors, starts
 
 import masks
 import ./exact { white_bits }
@@ -39,8 +39,7 @@ const max_kept_starts = 4096
 
 pub type Buckets {
   pub readonly max_level: u16,
-  // The bits of each level's first float, for claims, and the same again or else nothing.
-  pub readonly starts: ProofOnly<List<u32>>,
+  // The bits of each level's first float, or else nothing. Claims use `starts()`.
   pub readonly kept_starts: List<u32>,
   layout: Layout,
   entries: List<u32>,
@@ -54,19 +53,21 @@ pub type Buckets {
 }
   where 1 <= entries.size <= white_bits
     and entries.all(entry => entry <= Int(max_level) * one_level)
-  claim @starts.size == @max_level + 1 and @starts[0] == 0 and @starts[@max_level] <= white_bits
-  claim every high in 0..@starts.size {
-    every low in 0..high { @starts[low] < @starts[high] }
+  claim @starts().size == @max_level + 1
+    and @starts()[0] == 0
+    and @starts()[@max_level] <= white_bits
+  claim every high in 0..@starts().size {
+    every low in 0..high { @starts()[low] < @starts()[high] }
   }
-  claim @kept_starts == @starts or (@kept_starts.is_empty() and @crowd_end == 0)
+  claim @kept_starts == @starts() or (@kept_starts.is_empty() and @crowd_end == 0)
   claim if @is_simple { @layout.is_uniform and @crowd_end == 0 }
   claim every bits in Int(@layout.origin)..white_bits + 1 {
-    is_served(bits, @layout, @entries, @starts, @crowd_start, @crowd_end, @margin)
+    is_served(bits, @layout, @entries, @starts(), @crowd_start, @crowd_end, @margin)
   }
 
   // The first entry also serves for darker light, and the last for brighter.
   claim @layout.origin == 0
-    or (@entries[0] == 0 and is_in_level(@starts, @layout.origin + @margin, 0))
+    or (@entries[0] == 0 and is_in_level(@starts(), @layout.origin + @margin, 0))
   claim @layout.number(white_bits) == @entries.size - 1
   claim @entries[@entries.size - 1] == @max_level * one_level
 
@@ -101,7 +102,9 @@ pub fn Buckets.new(starts: [u32], margin: Margin = 0) -> Buckets {
   require 2 <= starts.size <= 0x1_0000, starts[0] == 0, starts[starts.size - 1] <= white_bits
   proved require every level in 1..starts.size { starts[level - 1] < starts[level] }
 
-  claim result.starts == starts and result.max_level == starts.size - 1 and result.margin == margin
+  claim result.starts() == starts
+    and result.max_level == starts.size - 1
+    and result.margin == margin
   claim never panics
 
   // This takes an induction, which the loop's proof would otherwise have to repeat.
@@ -157,9 +160,9 @@ pub fn Buckets.new(starts: [u32], margin: Margin = 0) -> Buckets {
 
   is_simple = layout.is_uniform and crowd_end == 0
   kept_starts: List<u32> = if crowd_end > 0 or starts.size <= max_kept_starts { starts } else { [] }
+  proof starts_are_found(kept_starts, layout, entries, starts, margin)
   Buckets {
     max_level: u16(starts.size - 1),
-    starts: proof_only(starts),
     kept_starts,
     layout,
     entries,
@@ -172,14 +175,14 @@ pub fn Buckets.new(starts: [u32], margin: Margin = 0) -> Buckets {
 
 // Returns a float's level. NaN and negative light are black, and light above 1 is white.
 pub inline fn Buckets.level(self, light: F32) -> u16 {
-  claim is_in_level(@starts, clamped(light), result)
+  claim is_in_level(@starts(), clamped(light), result)
   claim never panics
 
   // Each of these is one instruction, and the first takes care of NaN.
   black = F32.from_bits(@layout.origin)
   raised = if light > black { light } else { black }
   bits = (if raised < 1.0 { raised } else { F32(1.0) }).bits()
-  prove is_served(bits, @layout, @entries, @starts, @crowd_start, @crowd_end, @margin)
+  prove is_served(bits, @layout, @entries, @starts(), @crowd_start, @crowd_end, @margin)
   low = bits % one_level
   if @is_simple {
     return u16(correct(@entries[@layout.uniform_bucket(bits)], low))
@@ -340,9 +343,9 @@ inline fn Buckets.may_be_crowded(self, bits: u32) -> Bool {
 
 // Returns the level of a float that's known to have reached `least`.
 fn Buckets.search(self, bits: u32, least: u16) -> u16 {
-  proved require @crowd_end > 0, least <= @max_level, @starts[least] <= bits
+  proved require @crowd_end > 0, least <= @max_level, @starts()[least] <= bits
 
-  claim is_in_level(@starts, bits, result)
+  claim is_in_level(@starts(), bits, result)
 
   later = @kept_starts[Int(least) + 1..]
   if later.is_empty() or later[0] > bits { return least }

@@ -26,8 +26,8 @@ spec fn estimates_of(pixel: Pixel, lights: [F32], least_alpha: F32) -> [F32] {
 pub inline fn Buckets.sure_level(self, light: F32) -> u32? {
   claim if result is some(level) { level <= @max_level }
   claim if result is some(level) {
-    is_in_level(@starts, clamped(light), level)
-      and is_in_level(@starts, clamped(light) + @margin, level)
+    is_in_level(@starts(), clamped(light), level)
+      and is_in_level(@starts(), clamped(light) + @margin, level)
   }
 
   bits = bits_of(light)

@@ -27,17 +27,17 @@ pub type Premultiplied {
   fragile_end: Size,
 } where quotients.max_level == table.max_level
   claim @quotients.curve == @table.curve
-  claim every level in 1..=@table.max_level { not is_narrow(@table.buckets.starts, level) }
+  claim every level in 1..=@table.max_level { not is_narrow(@table.buckets.starts(), level) }
   claim every level, light in @table.palette.lights {
     @fragile_start <= level < @fragile_end
-      or not is_fragile(@table.buckets.starts, level, light.bits())
+      or not is_fragile(@table.buckets.starts(), level, light.bits())
   }
 
 // Places each of a table's boundaries again, more finely, so build one once and keep it. Every
 // level above 0 needs at least three floats, and none below 2^-108. It fails with the lowest that
 // doesn't have them.
 pub fn Premultiplied.new(take table: Table) -> Premultiplied fails NarrowLevel {
-  spec boundaries = (old table).buckets.starts
+  spec boundaries = (old table).buckets.starts()
 
   claim if succeeds { identical(result.table, old table) }
   claim fails == any level in 1..boundaries.size { is_narrow(boundaries, level) }

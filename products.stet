@@ -7,7 +7,7 @@ part of brightness
 internal proof fn Premultiplied.float_bounds_level(self, color: F32, alpha: F32, bits: Bits) {
   require floats_round_closely(), alphas.encode(alpha, @table.max_level) > 0
 
-  (level, starts) = (@color_level(color, alpha), @table.buckets.starts)
+  (level, starts) = (@color_level(color, alpha), @table.buckets.starts())
   excess = counted(color) * one() - value(bits) * counted(alpha)
 
   claim if excess >= 0 and level < @table.max_level { bits < starts[level + 1] }
@@ -34,8 +34,8 @@ internal proof fn Premultiplied.levels_rise(self, dark: F32, bright: F32, alpha:
   if alphas.encode(alpha, @table.max_level) > 0 and high < @table.max_level {
     floats.values_rise(clamped(dark), clamped(bright))
     prove low <= high + 1 by {
-      @float_bounds_level(dark, alpha, @table.buckets.starts[high + 1])
-      @float_bounds_level(bright, alpha, @table.buckets.starts[high + 1])
+      @float_bounds_level(dark, alpha, @table.buckets.starts()[high + 1])
+      @float_bounds_level(bright, alpha, @table.buckets.starts()[high + 1])
     }
 
     @color_level_is_exact(dark, alpha)
@@ -58,7 +58,7 @@ proof fn Premultiplied.high_product_is_mended(self, level: u16, alpha: F32) {
   require floats_round_closely(), level <= @table.max_level
   require alphas.encode(alpha, @table.max_level) > 0, alpha.bits() <= white_bits
 
-  (light, starts) = (@table.palette.lights[level], @table.buckets.starts)
+  (light, starts) = (@table.palette.lights[level], @table.buckets.starts())
   product = light * alpha
 
   require @color_level(product, alpha) > level
@@ -88,7 +88,7 @@ proof fn Premultiplied.low_product_is_mended(self, level: u16, alpha: F32) {
   require floats_round_closely(), level <= @table.max_level
   require alphas.encode(alpha, @table.max_level) > 0, alpha.bits() <= white_bits
 
-  (light, starts) = (@table.palette.lights[level], @table.buckets.starts)
+  (light, starts) = (@table.palette.lights[level], @table.buckets.starts())
   product = light * alpha
 
   require @color_level(product, alpha) < level
@@ -111,12 +111,6 @@ proof fn Premultiplied.low_product_is_mended(self, level: u16, alpha: F32) {
   floats.one_step_is_within_two(product.bits(), first, alpha.bits())
   @float_bounds_level(brighter, alpha, first + 2)
   if bits >= first + 2 { floats.values_rise(first + 2, bits) }
-}
-
-proof fn Table.light_is_in_level(self, level: u16) {
-  require level <= @max_level
-
-  claim buckets.is_in_level(@buckets.starts, @palette.lights[level].bits(), level)
 }
 
 proof fn product_is_normal(light: F32, alpha: F32) {

@@ -16,7 +16,7 @@ import ./ruler { Ruler }
 import ./threshold { Threshold }
 
 pub type Quotients {
-  pub readonly curve: ProofOnly<Curve>,
+  pub readonly curve: Curve,
   pub readonly max_level: MaxLevel,
   late_buckets: Buckets,
   // Where each level ends and the next one starts.
@@ -26,10 +26,10 @@ pub type Quotients {
 } where late_buckets.max_level == max_level and thresholds.size == max_level
   claim @late_buckets.margin == 2 and rises_through_all(@curve, @max_level)
   claim every level in 1..=@max_level {
-    is_boundary(@late_buckets.starts[level] - 1, @curve, 2 * level - 1, 2 * @max_level)
+    is_boundary(@late_buckets.starts()[level] - 1, @curve, 2 * level - 1, 2 * @max_level)
   }
   claim every level in 1..@max_level {
-    @late_buckets.starts[level] + 2 <= @late_buckets.starts[level + 1]
+    @late_buckets.starts()[level] + 2 <= @late_buckets.starts()[level + 1]
   }
   claim every below, threshold in @thresholds {
     threshold.is_exact(@curve, 2 * below + 1, 2 * @max_level)
@@ -54,7 +54,7 @@ pub fn Quotients.new(curve: Curve, starts: [u32]) -> Quotients {
   ruler = Ruler(curve, 2 * max_level)
   late_starts = List.filled_by(starts.size, level => starts[level] + u32(level > 0))
   Quotients {
-    curve: proof_only(curve),
+    curve,
     max_level,
     late_buckets: Buckets(late_starts, margin: 2),
     thresholds: List.filled_by(
@@ -148,13 +148,13 @@ proof fn Quotients.estimate_decides(self, bits: Bits, top: Int, bottom: Int, lev
   (n, d) = (2 * level - 1, 2 * @max_level)
 
   claim if 1 <= level <= @max_level {
-    late = @late_buckets.starts[level]
+    late = @late_buckets.starts()[level]
     late - 2 <= bits < late
       or meaning.quotient_is_at_least(@curve, top, bottom, n, d) == (bits >= late)
   }
 
   if 1 <= level <= @max_level {
-    first = @late_buckets.starts[level] - 1
+    first = @late_buckets.starts()[level] - 1
     float_decides(@curve, first, if bits > first { bits - 1 } else { bits + 1 }, top, bottom, n, d)
   }
 }
