@@ -1,0 +1,38 @@
+#!/bin/sh
+# Makes every call from a module that forbids panics, and checks that the program releases with the
+# answers that it has without that line. Run it from the package's folder.
+. test/user/project.sh
+
+cat >"$scratch/built.stet" <<'END'
+import paint/brightness { Curve, Premultiplied, Table }
+import ./every_call { answers }
+
+fn main() {
+  lights = List.filled_by(1024, i => F32(i * 37 % 1024 - 8) / 1000.0)
+  noise = List.filled_by(lights.size, i => u8.wrap(157 * i))
+  for max_level in [255, 8191] {
+    Console.print("{answers(Premultiplied(Table(Curve.srgb(), max_level)), lights, noise)}")
+  }
+}
+END
+
+add_every_call ''
+cp "$scratch/built.stet" src/main.stet
+expected=$(stet run)
+
+add_every_call 'must not panic'
+expect_release "$expected" <"$scratch/built.stet"
+
+# The same, with the tables in constants.
+expect_release "$expected" <<'END'
+import paint/brightness { Curve, Premultiplied, Table }
+import ./every_call { answers }
+
+const tables = [255, 8191].map(max_level => Premultiplied(Table(Curve.srgb(), max_level)))
+
+fn main() {
+  lights = List.filled_by(1024, i => F32(i * 37 % 1024 - 8) / 1000.0)
+  noise = List.filled_by(lights.size, i => u8.wrap(157 * i))
+  for prepared in tables { Console.print("{answers(prepared, lights, noise)}") }
+}
+END
