@@ -34,6 +34,21 @@ demo/main.stet is a longer example, which `stet build demo/main.stet` builds.
 
 A level above `max_level` fails with `NoSuchLevel`. Every sample in those rows goes through the curve, so rows with alpha have their own calls, below.
 
+A module that says `must not panic` can make every call on a finished Table or Premultiplied, once it has checked that call's requirements. Build and prepare the table somewhere else, or in a constant. A first release of such a program takes a minute or two, since it proves much of this package again.
+
+```stet
+must not panic
+
+import paint/brightness { Table }
+
+// Returns false if the row can't be saved in these bytes.
+pub fn save(table: Table, lights: [F32], edit bytes: [u8]) -> Bool {
+  if bytes.size != lights.size or table.max_level > 255 { return false }
+  table.encode_bytes(lights, edit bytes)
+  true
+}
+```
+
 ## Dithering
 A smooth shadow shows bands once it's rounded to 8 bits. To hide them, give each light a byte of noise when you save it:
 

@@ -62,7 +62,7 @@ pub type Table {
   // Each level starts just where the exact curve comes within half a level of it.
   claim @buckets.starts().size == @max_level + 1
   claim placing.are_exact(@buckets.starts(), @curve, @max_level)
-  claim placing.rises_through_all(@curve, @max_level)
+  claim @curve.has_usable_exponent() and placing.rises_through_all(@curve, @max_level)
 
   claim every level, light in @palette.lights {
     light.bits() <= white_bits and is_nearest(@curve, @max_level, light.bits(), level)

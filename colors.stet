@@ -178,14 +178,16 @@ inline fn Buckets.sum_colors(
   block: Size,
   row: ProofOnly<List<F32>>,
 ) -> [u32; block_size] {
-  proved require block_size <= row.size <= Size.max_items(),
-    row.size % pixel.size == 0,
-    block % block_size == 0
-  proved require @is_waiting(row, block, ring), ring.buckets.all(bucket => bucket < @entries.size)
+  proved require block % block_size == 0, ring.buckets.all(bucket => bucket < @entries.size)
 
   spec at = min(block, row.size - block_size)
+  spec is_row = block_size <= row.size <= Size.max_items() and row.size % pixel.size == 0
 
-  claim every i in at..at + block_size { pixel.is_alpha(i) or result[i - at] == @sum(row[i]) }
+  // If these were required, a user's `must not panic` couldn't rely on the package's claims.
+  claim if is_row and @is_waiting(row, block, ring) {
+    every i in at..at + block_size { pixel.is_alpha(i) or result[i - at] == @sum(row[i]) }
+  }
+
   claim result.all(sum => sum / one_level <= @max_level)
 
   slot = slot_of(block)
@@ -195,7 +197,10 @@ inline fn Buckets.sum_colors(
   }
 
   for k in 0..block_size { sums[k] = entries[k] + ring.lows[slot + k] }
-  prove every i in at..at + block_size { pixel.is_alpha(i) == pixel.is_alpha(i - at) }
+  prove if is_row {
+    every i in at..at + block_size { pixel.is_alpha(i) == pixel.is_alpha(i - at) }
+  }
+
   sums
 }
 

@@ -28,7 +28,9 @@ pub simd fn Table.encode_dithered_row(self, lights: [F32], noise: [u8], edit lev
   claim every i, light in lights { levels[i] == @encode_dithered(light, noise[i]) }
 
   @encode_row(lights, edit levels)
-  @dither_row(lights, noise, edit levels, widen: level => level, narrow: level => u16(level))
+  simd.enable_gathers()
+  simd512.enable()
+  for i, light in lights { levels[i] = u16(@dither(levels[i], light, noise[i])) }
 }
 
 // The same as `encode_dithered_row`, for a table whose levels fit in a byte.
@@ -41,34 +43,13 @@ pub simd fn Table.encode_dithered_bytes(self, lights: [F32], noise: [u8], edit l
   claim every i, light in lights { levels[i] == @encode_dithered(light, noise[i]) }
 
   @encode_bytes(lights, edit levels)
-  @dither_row(lights, noise, edit levels, widen: level => level, narrow: level => u8(level))
-}
-
-// Turns a row's plain levels into dithered ones. `widen` and `narrow` convert a level from and to
-// the row's type.
-inline fn Table.dither_row<T: Plain>(
-  self,
-  lights: [F32],
-  noise: [u8],
-  edit levels: [T],
-  widen: pure fn(T) -> u32,
-  narrow: pure fn(u32) -> T,
-) {
-  require levels.size == lights.size, noise.size == lights.size
-  proved require every level in levels { widen(level) <= @max_level }
-
-  claim every i, light in lights {
-    identical(levels[i], narrow(@dither(widen((old levels)[i]), light, noise[i])))
-  }
-
   simd.enable_gathers()
   simd512.enable()
-  for i, light in lights {
-    levels[i] = narrow(@dither(widen(levels[i]), light, noise[i]))
-  }
+  for i, light in lights { levels[i] = u8(@dither(levels[i], light, noise[i])) }
 }
 
-// The same for one level. It only chooses between values, so a row of it can be vectorized.
+// Turns a light's plain level into its dithered one. It only chooses between values, so a row of it
+// can be vectorized.
 inline fn Table.dither(self, plain: u32, light: F32, noise: u8) -> u32 {
   proved require plain <= @max_level
 

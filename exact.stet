@@ -23,9 +23,19 @@ pub data Light { mantissa: Size, shift: u8 }
 // The number times 2^255, which is whole.
 spec fn Light.scaled(self) -> Int { @mantissa * power(2, 255 - @shift) }
 
+// The value of a float, for the definitions that a `proved require` uses. If one of those calls
+// code, a user's `must not panic` may not rely on the package's claims.
+pub spec fn light_of(bits: Bits) -> Light {
+  (exponent, fraction) = (bits / (1 << 23), bits % (1 << 23))
+  if exponent == 0 { return Light { mantissa: fraction, shift: 149 } }
+  Light { mantissa: (1 << 23) + fraction, shift: u8(150 - exponent) }
+}
+
 // Returns the value of a float. The claims about a curve rest on that, and don't prove it, so
 // test/float_values.stet tries every one.
 pub fn Light.of_float(bits: Bits) -> Light {
+  claim result == light_of(bits)
+
   exponent = bits / (1 << 23)
   fraction = bits % (1 << 23)
   if exponent == 0 { return Light { mantissa: fraction, shift: 149 } }

@@ -172,6 +172,8 @@ pub inline fn Layout.next_bucket(self, bits: Bits) -> Size {
 
 // Returns the bucket of a float from the origin to white.
 pub inline fn Layout.bucket(self, bits: u32) -> Int {
+  proved require bits <= white_bits
+
   claim result == @number(bits)
 
   zone = @zones[bits >> zone_shift]

@@ -66,7 +66,10 @@ pub fn Levels.new(curve: Curve, max_level: MaxLevel) -> Levels fails Refusal {
     are_exact(result.starts, curve, max_level) and result.starts.size == max_level + 1
   }
 
-  claim if succeeds { rises_through_all(curve, max_level) }
+  claim if succeeds {
+    curve.has_usable_exponent() and rises_through_all(curve, max_level)
+  }
+
   claim if succeeds {
     curve.has_no_falling_part() and not falls_at_joint(curve, max_level)
   }
@@ -157,6 +160,5 @@ pub spec fn are_exact(starts: [u32], curve: Curve, max_level: Int) -> Bool {
 
 // Whether the curve never falls back over a boundary between these levels, even between two floats.
 pub spec fn rises_through_all(curve: Curve, max_level: Int) -> Bool {
-  curve.has_usable_exponent()
-    and every level in 1..=max_level { meaning.rises_through(curve, 2 * level - 1, 2 * max_level) }
+  every level in 1..=max_level { meaning.rises_through(curve, 2 * level - 1, 2 * max_level) }
 }

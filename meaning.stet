@@ -9,7 +9,7 @@
 // or when n * b + a * d is negative.
 import big { power }
 import ./curve { Curve }
-import ./exact { Bits, Light, white_bits }
+import ./exact { Bits, Light, light_of, white_bits }
 
 // The float that a light is encoded as. NaN and negative light are black, and light above 1 is
 // white.
@@ -49,7 +49,7 @@ pub spec fn is_at_least(curve: Curve, light: Light, n: Int, d: Int) -> Bool {
 // Whether the curve rounds a float to this level. That's when its signal is within half a level,
 // and a tie goes up. A signal that's out of range gets the nearest end.
 pub spec fn rounds_to(curve: Curve, max_level: Int, bits: Bits, level: Int) -> Bool {
-  light = Light.of_float(bits)
+  light = light_of(bits)
   0 <= level <= max_level
     and (level == 0 or is_at_least(curve, light, 2 * level - 1, 2 * max_level))
     and (level == max_level or not is_at_least(curve, light, 2 * level + 1, 2 * max_level))
@@ -80,9 +80,7 @@ pub spec fn quotient_rounds_to(
 
 // Whether the signal is below n/d at every float before this one, and at no float from it on.
 pub spec fn is_boundary(first: Int, curve: Curve, n: Int, d: Int) -> Bool {
-  every bits: Bits {
-    is_at_least(curve, Light.of_float(bits), n, d) == (bits >= first)
-  }
+  every bits: Bits { is_at_least(curve, light_of(bits), n, d) == (bits >= first) }
 }
 
 pub spec fn is_below_top_of_toe(curve: Curve, n: Int, d: Int) -> Bool {

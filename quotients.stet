@@ -24,7 +24,8 @@ pub type Quotients {
   // The first alpha whose level isn't 0.
   least_alpha: F32,
 } where late_buckets.max_level == max_level and thresholds.size == max_level
-  claim @late_buckets.margin == 2 and rises_through_all(@curve, @max_level)
+  claim @late_buckets.margin == 2
+  claim @curve.has_usable_exponent() and rises_through_all(@curve, @max_level)
   claim every level in 1..=@max_level {
     is_boundary(@late_buckets.starts()[level] - 1, @curve, 2 * level - 1, 2 * @max_level)
   }
@@ -40,7 +41,7 @@ pub type Quotients {
 
 // Takes the bits of each level's first float. Each level above 0 needs two or more normal floats.
 pub fn Quotients.new(curve: Curve, starts: [u32]) -> Quotients {
-  require 2 <= starts.size <= 0x1_0000, starts[0] == 0
+  require 2 <= starts.size <= 0x1_0000, starts[0] == 0, curve.has_usable_exponent()
   proved require every level in 1..starts.size {
     least_normal_bits < starts[level] < white_bits and starts[level - 1] + 2 <= starts[level]
   }
@@ -53,14 +54,24 @@ pub fn Quotients.new(curve: Curve, starts: [u32]) -> Quotients {
   max_level = starts.size - 1
   ruler = Ruler(curve, 2 * max_level)
   late_starts = List.filled_by(starts.size, level => starts[level] + u32(level > 0))
+
+  // With `List.filled_by` here, a program couldn't be released with this in a constant.
+  var thresholds = List<Threshold>()
+  thresholds.reserve(max_level)
+  for below in 0..max_level {
+    invariant thresholds.size == below
+    invariant every done, threshold in thresholds {
+      threshold.is_exact(curve, 2 * done + 1, 2 * max_level)
+    }
+
+    thresholds.push(Threshold(ruler, 2 * below + 1, starts[below + 1]))
+  }
+
   Quotients {
     curve,
     max_level,
     late_buckets: Buckets(late_starts, margin: 2),
-    thresholds: List.filled_by(
-      max_level,
-      below => Threshold(ruler, 2 * below + 1, starts[below + 1]),
-    ),
+    thresholds,
     least_alpha: alphas.least_visible(max_level),
   }
 }
