@@ -56,6 +56,7 @@ pub fn least_visible(max_level: MaxLevel) -> F32 {
   least = F32.from_bits(u32(first))
   prove every alpha: F32 { (alpha >= least) == (encode(alpha, max_level) > 0) } by {
     if alpha >= least {
+      // A stronger alpha never has a lower level.
       levels_rise(least, alpha, max_level)
     } else {
       levels_rise(alpha, F32.from_bits(u32(first - 1)), max_level)

@@ -182,6 +182,8 @@ pub inline fn Buckets.level(self, light: F32) -> u16 {
   black = F32.from_bits(@layout.origin)
   raised = if light > black { light } else { black }
   bits = (if raised < 1.0 { raised } else { F32(1.0) }).bits()
+
+  // So the float has an entry, and neither lookup can be out of range.
   prove is_served(bits, @layout, @entries, @starts(), @crowd_start, @crowd_end, @margin)
   low = bits % one_level
   if @is_simple {

@@ -108,6 +108,8 @@ pub proof fn one_step_is_within_two(color: Bits, light: Bits, alpha: Bits) {
   prove value(color + 1) * (1 << 23) <= value(color) * ((1 << 23) + 1) by { step_is_small(color) }
   prove value(light + 2) * (1 << 23) > value(light) * ((1 << 23) + 1) by {
     step_is_small(light)
+
+    // This is the second step.
     step_is_small(light + 1)
   }
 }

@@ -61,6 +61,8 @@ pub fn Premultiplied.new(take table: Table) -> Premultiplied fails NarrowLevel {
   var fragile_start: Size = 0, fragile_end: Size = 0
   for level, light in table.palette.lights {
     invariant fragile_start <= fragile_end <= level
+
+    // The range has every fragile level so far.
     invariant every lower in 0..level {
       fragile_start <= lower < fragile_end
         or not is_fragile(starts, lower, table.palette.lights[lower].bits())

@@ -171,7 +171,6 @@ pub proof fn dithering_leans_neither_way(table: Table, light: F32, lower: u16) {
 
   floats.values_rise(low.bits(), clamped(light))
   floats.values_rise(clamped(light), high.bits())
-  floats.values_differ(low.bits(), high.bits())
   lowest_noises_raise(table, light, lower, 256)
 }
 

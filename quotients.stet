@@ -60,6 +60,8 @@ pub fn Quotients.new(curve: Curve, starts: [u32]) -> Quotients {
   thresholds.reserve(max_level)
   for below in 0..max_level {
     invariant thresholds.size == below
+
+    // Level k ends at mark 2k + 1.
     invariant every done, threshold in thresholds {
       threshold.is_exact(curve, 2 * done + 1, 2 * max_level)
     }

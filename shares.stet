@@ -60,7 +60,6 @@ pub proof fn reaches_is_exact(low: u32, light: u32, high: u32, noise: u8) {
 
   // Undo the second shift, and then the first.
   whole_weight = u32((255 - noise) * mantissa(low) + (mantissa(low) + 1) / 2)
-  prove whole_weight == (low_weight + 1) / 2
   shift_up_keeps_half(whole_weight, first_shift, low_weight)
   whole_left = u32(256 * mantissa(light) - shift_rounding_up(whole_weight, first_shift))
   prove whole_left == left / 2

@@ -44,7 +44,6 @@ proof fn starts_are_found(kept: [u32], layout: Layout, entries: [u32], starts: [
 
   claim starts_in(kept, layout, entries, u16(starts.size - 1)) == starts
 
-  unfold starts_in(kept, layout, entries, u16(starts.size - 1))
   if kept.is_empty() {
     prove every level in 1..starts.size {
       first_in(layout, entries, level, white_bits) == starts[level]
@@ -67,10 +66,6 @@ proof fn start_is_found(
   decreases bits
 
   claim first_in(layout, entries, level, bits) == starts[level]
-
-  if bits > layout.origin {
-    prove is_served(bits - 1, layout, entries, starts, 0, 0, margin)
-  }
 
   if bits > starts[level] {
     start_is_found(layout, entries, starts, margin, level, u32(bits - 1))
