@@ -1,6 +1,7 @@
 #!/bin/sh
 # Makes every call from a module that forbids panics, and checks that the program releases with the
-# answers that it has without that line. Run it from the package's folder.
+# answers that it has without that line, and that a library does too. Run it from the package's
+# folder.
 . test/user/project.sh
 
 cat >"$scratch/built.stet" <<'END'
@@ -36,3 +37,11 @@ fn main() {
   for prepared in tables { Console.print("{answers(prepared, lights, noise)}") }
 }
 END
+
+# A library's guards are proved for any caller, so that's a different proof.
+cd "$scratch"
+stet new library package empty >/dev/null
+cd library
+stet add "$package" paint/brightness >/dev/null
+{ echo 'pub module'; cat ../user/src/every_call.stet; } >library.stet
+stet release

@@ -1,9 +1,9 @@
 // Makes every call on a finished table, once it has checked the requirements in README.md. The
 // scripts that release a user's program copy this into it.
-import brightness { Pixel, Premultiplied, Table }
+import brightness { NoSuchLevel, Pixel, Premultiplied, Table }
 
 // Returns a checksum of all the answers for these lights.
-pub fn answers(prepared: Premultiplied, lights: [F32], noise: [u8]) -> u64 {
+pub fn answers(prepared: Premultiplied, lights: [F32], noise: [u8]) -> u64 fails NoSuchLevel {
   var words = List.filled(lights.size, u16(0)), bytes = List.filled(lights.size, u8(0))
   var decoded = List.filled(lights.size, F32(0.0)), sum = u64(0)
   singles(prepared.table, lights, noise, edit sum)
