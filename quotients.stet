@@ -57,7 +57,7 @@ pub fn Quotients.new(curve: Curve, starts: [u32]) -> Quotients {
 
   // With `List.filled_by` here, a program couldn't be released with this in a constant.
   var thresholds = List<Threshold>()
-  thresholds.reserve(max_level)
+  thresholds.reserve_exact(max_level)
   for below in 0..max_level {
     invariant thresholds.size == below
 
