@@ -53,6 +53,7 @@ pub type Buckets {
 }
   where 1 <= entries.size <= white_bits
     and entries.all(entry => entry <= Int(max_level) * one_level)
+    and kept_starts.size <= Int(max_level) + 1
   claim @starts().size == @max_level + 1
     and @starts()[0] == 0
     and @starts()[@max_level] <= white_bits
@@ -345,8 +346,10 @@ inline fn Buckets.may_be_crowded(self, bits: u32) -> Bool {
 
 // Returns the level of a float that's known to have reached `least`.
 fn Buckets.search(self, bits: u32, least: u16) -> u16 {
-  proved require @crowd_end > 0, least <= @max_level, @starts()[least] <= bits
+  require least <= @max_level
+  proved require @crowd_end > 0, @starts()[least] <= bits
 
+  claim result <= @max_level
   claim is_in_level(@starts(), bits, result)
 
   later = @kept_starts[Int(least) + 1..]
