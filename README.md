@@ -133,6 +133,8 @@ smpte_240m = Curve {
 
 `Fraction` panics unless its denominator is positive, and `Table` unless `max_level` is from 1 to 65,535. So check numbers that come from a file, where a gamma could be 0.
 
+**sRGB as an ICC profile stores it gets no 16-bit table.** A profile rounds sRGB's constants to 65,536ths, and that curve falls across a boundary where its toe ends, so it's refused with `:doubles_back(:joint)`, though it works at up to 15 bits. If a picture's profile is sRGB, use `Curve.srgb()` and not the profile's numbers.
+
 | Refusal | Why |
 |-|-|
 | `:doubles_back(part)` | The `:toe` or the `:power` part slopes down, or the curve falls at the `:joint` between them. sRGB's own rounded constants fall by 0.00000003 there, so a fall of up to 1/65535 is accepted if it crosses no boundary between levels. sRGB's crosses none at any bit depth, but does for 62 other values of `max_level`, from 7,157 up. |
