@@ -17,7 +17,7 @@ None.
 11. A light that's less than 1/512 of its gap from a level's decoded light, on either side, keeps that level with any noise.
 12. Dithering leans neither way. Over all 256 noises, the fraction that raise a light is within 1/512 of its share.
 13. A program can be released with a table in a constant, prepared or not, and gets the same answers from it.
-14. A module that says `must not panic` can make every call on a finished table, prepared or not, once it has checked that call's requirements.
+14. A module that says `must not panic` can make every call on a finished table, prepared or not, once it has checked that call's requirements. It gets the same answers too.
 
 ## Other rules
 - Light and alpha are 32-bit floats.

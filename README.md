@@ -34,7 +34,7 @@ demo/main.stet is a longer example, which `stet build demo/main.stet` builds.
 
 A level above `max_level` fails with `NoSuchLevel`. Every sample in those rows goes through the curve, so rows with alpha have their own calls, below.
 
-A module that says `must not panic` can make every call on a finished Table or Premultiplied, once it has checked that call's requirements. Build and prepare the table somewhere else, or in a constant. A first release of such a program takes a minute or two, since it proves much of this package again.
+A module that says `must not panic` can make every call on a finished Table or Premultiplied, once it has checked that call's requirements. Build and prepare the table somewhere else, or in a constant. A first release of such a program takes up to a minute or so, since it proves much of this package again.
 
 ```stet
 must not panic
@@ -163,14 +163,14 @@ A table of over 4,096 levels usually saves memory by not listing its boundaries,
 ### Dithered
 A row is encoded as usual, and a second pass looks up the decoded lights on both sides of each sample (dither.stet). Its share is then compared with its noise in integers (shares.stet).
 
-These times are from bench/main.stet, for the same 4K RGB frame. The machine was slower than for the times above, and took 117 ms to encode it with `pow`, undithered.
+These times are from bench/main.stet, for the same 4K RGB frame.
 
 | sRGB | Plain | Dithered | Dithered without AVX-512 |
 |-|-|-|-|
-| 8 bits | 11 ms | 47 ms | 83 ms |
-| 16 bits | 19 ms | 54 ms | 94 ms |
+| 8 bits | 8 ms | 43 ms | 68 ms |
+| 16 bits | 14 ms | 52 ms | 79 ms |
 
-Dithering that frame one light at a time takes about 420 ms, so use rows where you can.
+Dithering that frame one light at a time takes about 330 ms, so use rows where you can.
 
 ### With alpha
 A premultiplied color is divided in floats and looked up (colors.stet). Only if that lands within a float of a boundary is it compared, in integers, with the first quotient of two floats that's past the boundary. `Premultiplied` finds those quotients beforehand (threshold.stet).
@@ -227,11 +227,13 @@ Where the proofs stop:
 - Which samples of a row make up a pixel, and which of them is its alpha, is only tested. All the rules for rows with alpha rest on that, since the code and the claims use the same functions for it (pixel.stet).
 - That alpha decodes to the very nearest float is only tested.
 - `Premultiplied` is proved to refuse a table just when its check finds a narrow level. That the check asks for three floats and 2^-108 is only tested, and so is that the standard curves and gammas pass it.
-- The code and the claims read a float's bits as a number with the same function, `Light.of_float`. That it gives the float's true value isn't proved, but test/float_values.stet tries it on every float from 0 to 1. For plain rows, the round trip and the order of levels don't rest on it.
+- The code and the claims read a float's bits as a number with the same formula, in `Light.of_float` and `light_of`. That it gives the float's true value isn't proved, but test/float_values.stet tries it on every float from 0 to 1. For plain rows, the round trip and the order of levels don't rest on it.
 - The claims avoid irrational numbers by raising both sides of the power part's formula to whole powers. That form is proved never to slope down, and to agree with the formula at lights that come as close as you like to any other. The last step, that the two then agree at every light, is left to ordinary algebra.
 - Building a Table or a Premultiplied is proved to end, but that it doesn't panic is only tested, and so are its time and memory. So it isn't proved that every curve without a fault gets a table. Indexes and arithmetic are checked at run time where they aren't proved safe.
 - The standard curves' constants, and that a Fraction is in its lowest terms, are only tested.
 - A call's requirements are checked at run time, and it panics if one isn't met. Its rows have to be the same size and have whole pixels, and encoding to bytes needs a `max_level` of at most 255.
+- That a program or a library can be released with a table in a constant, or with `must not panic`, is only tested. The scripts in test/ try a few calls, and slow/constants.sh and slow/no_panics.sh, which are run by hand, try them all. Run those after changing a claim or a proof, since a user's release proves them in its own way.
+- How many floats a dithered light can safely be off by was only measured.
 - No claim or test says that a row evaluates no power. Only the benchmarks would show one.
 
 These tests don't use the claims' definitions, so they'd notice a slip in those:

@@ -131,7 +131,7 @@ pub proof fn dithering_goes_by_the_exact_share(table: Table, light: F32, noise: 
   }
 }
 
-// A caller's rounding errors are far smaller than this, so they don't make colors creep.
+// So a caller's small rounding errors don't make colors creep.
 pub proof fn light_near_a_level_keeps_it(table: Table, light: F32, noise: u8, lower: u16) {
   require lower < table.max_level
 
