@@ -1,11 +1,5 @@
-import sim
-import tasks
-
-fn panics<E: Copy>(convert: fn() -> Size fails E) -> Bool {
-  sim.allow_panics(1)
-  _ = tasks.isolated(() => convert()) catch _ { return true }
-  false
-}
+import ./helpers { FewLevels, Hundredths, LongTerm, Positive, Term, joined_curve, signal, srgb8 }
+import ./test/user/samples { cliff }
 
 fn standard_curves() -> List<Curve> {
   [Curve.srgb(), Curve.bt709(), Curve.adobe_rgb(), Curve.prophoto(), Curve.lightness()]
@@ -60,26 +54,6 @@ test "a table knows its boundaries, whether it keeps them or not" {
   for level, start in placing.Levels(curve, max_level).starts {
     expect table.darkest(u16(level)).bits() == start
   }
-}
-
-type Term = Int where 1 <= it <= 12
-type Hundredths = Int where 0 <= it <= 100
-type FewLevels = Int where 1 <= it <= 300
-
-// Returns a curve whose toe nearly meets its power part. A random slope would nearly always be
-// refused.
-fn joined_curve(exponent: Fraction, offset: Fraction, toe_end: Fraction) -> Curve {
-  power = Curve { exponent, offset }
-  if toe_end.numerator == 0 { return power }
-  slope = signal(power, toe_end.approximate()) / toe_end.approximate()
-  Curve { ..power, toe_end, toe_slope: Fraction((slope * 1e6).floor().to_int_clamped(), 1_000_000) }
-}
-
-// The curve's formula, in ordinary floats.
-fn signal(curve: Curve, light: F64) -> F64 {
-  if light < curve.toe_end.approximate() { return curve.toe_slope.approximate() * light }
-  offset = curve.offset.approximate()
-  (1.0 + offset) * light.pow(curve.exponent.approximate()) - offset
 }
 
 test "any curve's boundaries and decoded lights agree with its formula" (
@@ -143,8 +117,6 @@ test "a step at the joint is refused just when the formula falls too far or skip
   }
 }
 
-type Positive = Int where it > 0
-
 test "wild numbers give a sound table or a refusal" (
   p: Term,
   q: Term,
@@ -159,8 +131,6 @@ test "wild numbers give a sound table or a refusal" (
 
   expect_consistent(table)
 }
-
-type LongTerm = Int where 1 <= it < 1 << 32
 
 // Placing the boundaries isn't proved not to panic, and a file's gamma can have any terms.
 test "so does a gamma with long terms" (p: LongTerm, q: LongTerm, max_level: FewLevels) {
@@ -254,8 +224,6 @@ test "brighter light never gets a lower level" (a: F32, b: F32, max_level: FewLe
   if a <= b { expect table.encode(a) <= table.encode(b) }
 }
 
-const srgb8 = Table(Curve.srgb(), 255)
-
 test "a row of any length encodes as its pixels do" (odd_lights: List<F32>, size: u8) {
   lights = odd_lights + List.filled_by(size, i => F32(i) / F32(size)) + odd_lights
   var row = List.filled(lights.size, u16(9)), bytes = List.filled(lights.size, u8(9))
@@ -331,14 +299,6 @@ test "a row with several levels that are too high fails with the highest, wherev
 }
 
 test "a row survives a round trip even if its levels crowd the buckets" {
-  half = Fraction(1, 2)
-  cliff = Curve {
-    exponent: Fraction(200),
-    offset: Fraction(-1, 2),
-    toe_slope: Fraction(1),
-    toe_end: half,
-  }
-
   table = Table(cliff, 250)
   original = List.filled_by(251, i => u8(i))
   var lights = List.filled(251, F32(9.0))

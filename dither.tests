@@ -1,3 +1,6 @@
+import ./helpers { panics, srgb8 }
+import ./test/user/samples { cliff }
+
 test "a light gets the upper level until the noise passes its share" {
   expect srgb8.decode(187) == 0.496932983 and srgb8.decode(188) == 0.502886474
   for noise in u8(0)..=255 {
@@ -96,15 +99,7 @@ const varied_tables: List<Table> = [
   // Level 1 decodes to a subnormal float, and level 2 to white.
   Table(Curve { exponent: Fraction(1, 140) }, 2),
   // The levels near white crowd the buckets.
-  Table(
-    Curve {
-      exponent: Fraction(200),
-      offset: Fraction(-1, 2),
-      toe_slope: Fraction(1),
-      toe_end: Fraction(1, 2),
-    },
-    250,
-  ),
+  Table(cliff, 250),
 ]
 
 test "odd tables dither by the rule, within one of the plain level" (

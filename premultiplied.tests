@@ -1,3 +1,6 @@
+import ./helpers { Hundredths, LongTerm, Positive, Term, joined_curve, panics, srgb8 }
+import ./test/user/samples { cliff }
+
 const premultiplied8 = Premultiplied(srgb8)
 
 // These two convert a row of 16-bit levels, and check that a row of bytes would agree.
@@ -219,13 +222,6 @@ test "a premultiplied row of any length converts as its pixels do" (
 }
 
 test "so does one whose table has zones, crowded buckets or a fragile level" {
-  cliff = Curve {
-    exponent: Fraction(200),
-    offset: Fraction(-1, 2),
-    toe_slope: Fraction(1),
-    toe_end: Fraction(1, 2),
-  }
-
   (curve, max_level) = each((Curve.adobe_rgb(), 1000), (cliff, 250), (Curve.bt709(), 4095))
   premultiplied = Premultiplied(Table(curve, max_level))
   for pixel in Pixel.all {

@@ -1,3 +1,5 @@
+import ./helpers { FewLevels, panics, srgb8 }
+
 // These two convert a row of 16-bit levels, and check that a row of bytes would agree.
 fn Table.stored(self, pixel: Pixel, lights: [F32]) -> List<u16> {
   var levels = List.filled(lights.size, u16(9)), bytes = List.filled(lights.size, u8(9))

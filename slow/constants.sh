@@ -5,18 +5,11 @@
 
 add_every_call ''
 expect_release true <<'END'
-import paint/brightness { Curve, Fraction, Premultiplied, Table }
+import paint/brightness { Curve, Premultiplied, Table }
 import ./every_call { answers }
+import ./samples { cliff, lights, noise }
 
 data Profile { name: Text, prepared: Premultiplied }
-
-// The last buckets of this one are crowded.
-const cliff = Curve {
-  exponent: Fraction(200),
-  offset: Fraction(-1, 2),
-  toe_slope: Fraction(1),
-  toe_end: Fraction(1, 2),
-}
 
 // A table of over 4,096 levels doesn't list its boundaries.
 const kinds = [(Curve.srgb(), 255), (Curve.bt709(), 1023), (Curve.srgb(), 8191), (cliff, 250)]
@@ -28,10 +21,9 @@ const optional: Premultiplied? = Premultiplied(tables[0])
 const profile = Profile { name: "sRGB", prepared: Premultiplied(Table(Curve.srgb(), 255)) }
 
 fn agree(kept: Premultiplied, kind: Size) -> Bool {
-  lights = List.filled_by(1024, i => F32(i * 37 % 1024 - 8) / 1000.0)
-  noise = List.filled_by(lights.size, i => u8.wrap(157 * i))
   (curve, max_level) = kinds[kind]
-  answers(kept, lights, noise) == answers(Premultiplied(Table(curve, max_level)), lights, noise)
+  built = Premultiplied(Table(curve, max_level))
+  answers(kept, lights, noise) == answers(built, lights, noise)
 }
 
 fn main() {

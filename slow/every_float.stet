@@ -1,6 +1,7 @@
 // Encodes all 2^32 floats with several tables, in rows and singly, and checks each level against
 // the table's boundaries. It dithers them all too. An optimized build takes about ten minutes.
 import brightness { Curve, Fraction, Table }
+import ../test/user/samples { cliff }
 
 const row_size = 1 << 16
 const infinity_bits = 0x7f80_0000
@@ -83,14 +84,5 @@ fn main() {
 
   // This one's first boundaries are among the subnormal floats.
   check_every_float(Table(Curve { exponent: Fraction(1, 16) }, 255))
-
-  // This one has a long toe and is then so steep that its last buckets are crowded.
-  cliff = Curve {
-    exponent: Fraction(200),
-    offset: Fraction(-1, 2),
-    toe_slope: Fraction(1),
-    toe_end: Fraction(1, 2),
-  }
-
   check_every_float(Table(cliff, 1023))
 }

@@ -7,10 +7,9 @@
 cat >"$scratch/built.stet" <<'END'
 import paint/brightness { Curve, Premultiplied, Table }
 import ./every_call { answers }
+import ./samples { lights, noise }
 
 fn main() {
-  lights = List.filled_by(1024, i => F32(i * 37 % 1024 - 8) / 1000.0)
-  noise = List.filled_by(lights.size, i => u8.wrap(157 * i))
   for max_level in [255, 8191] {
     Console.print("{answers(Premultiplied(Table(Curve.srgb(), max_level)), lights, noise)}")
   }
@@ -28,12 +27,11 @@ expect_release "$expected" <"$scratch/built.stet"
 expect_release "$expected" <<'END'
 import paint/brightness { Curve, Premultiplied, Table }
 import ./every_call { answers }
+import ./samples { lights, noise }
 
 const tables = [255, 8191].map(max_level => Premultiplied(Table(Curve.srgb(), max_level)))
 
 fn main() {
-  lights = List.filled_by(1024, i => F32(i * 37 % 1024 - 8) / 1000.0)
-  noise = List.filled_by(lights.size, i => u8.wrap(157 * i))
   for prepared in tables { Console.print("{answers(prepared, lights, noise)}") }
 }
 END

@@ -21,11 +21,16 @@ expect_release() {
   fi
 }
 
-# Copies every_call.stet into the program, below this line. It fails if that leaves out a call.
+# Prints one of this folder's modules, with the name that the program knows the package by.
+user_module() {
+  sed 's|^import brightness|import paint/brightness|' "$package/test/user/$1"
+}
+
+# Copies every_call.stet into the program, below this line, and samples.stet to call it with. It
+# fails if that leaves out a call.
 add_every_call() {
-  echo "$1" >src/every_call.stet
-  sed 's|^import brightness|import paint/brightness|' "$package/test/user/every_call.stet" \
-    >>src/every_call.stet
+  { echo "$1"; user_module every_call.stet; } >src/every_call.stet
+  user_module samples.stet >src/samples.stet
   sed -En 's/^pub (simd |inline )?fn (Table|Premultiplied)\.(\w+)\(self.*/\2.\3/p' "$package"/*.stet |
     sed 's/^Table/table/; s/^Premultiplied/prepared/' |
     while read -r call; do
