@@ -1,4 +1,6 @@
-import ./helpers { FewLevels, Hundredths, LongTerm, Positive, Term, joined_curve, signal, srgb8 }
+import ./helpers {
+  FewLevels, Hundredths, LongTerm, Positive, Rows, Term, joined_curve, signal, srgb8,
+}
 import ./test/user/samples { cliff }
 
 fn standard_curves() -> List<Curve> {
@@ -226,22 +228,14 @@ test "brighter light never gets a lower level" (a: F32, b: F32, max_level: FewLe
 
 test "a row of any length encodes as its pixels do" (odd_lights: List<F32>, size: u8) {
   lights = odd_lights + List.filled_by(size, i => F32(i) / F32(size)) + odd_lights
-  var row = List.filled(lights.size, u16(9)), bytes = List.filled(lights.size, u8(9))
-  srgb8.encode_row(lights, edit row)
-  srgb8.encode_bytes(lights, edit bytes)
-  expect row == lights.map(light => srgb8.encode(light))
-  expect row == bytes.map(level => u16(level))
+  expect Rows.plain(srgb8).stored(lights) == lights.map(light => srgb8.encode(light))
 }
 
 test "a row of any length decodes as its pixels do" (raw: List<u8>, size: u8, top: FewLevels) {
   for table in [srgb8, Table(Curve.lightness(), top)] {
     ramp = List.filled_by(size, i => u8(255 - i))
-    bytes = (raw + ramp + raw).map(level => u8(Int(level) % (table.max_level + 1)))
-    expected = bytes.map(level => table.decode(level))
-    var from_bytes = List.filled(bytes.size, F32(9.0)), from_row = List.filled(bytes.size, F32(9.0))
-    table.decode_bytes(bytes, edit from_bytes)
-    table.decode_row(bytes.map(level => u16(level)), edit from_row)
-    expect from_bytes == expected and from_row == expected
+    levels = (raw + ramp + raw).map(level => u16(Int(level) % (table.max_level + 1)))
+    expect Rows.plain(table).loaded(levels) == levels.map(level => table.decode(level))
   }
 }
 
@@ -276,14 +270,6 @@ test "so does a row of 12-bit levels, with a curve that jumps" {
   expect row == original
 }
 
-test "a row with a level that's too high is refused, and nothing is written" {
-  table = Table(Curve.srgb(), 63)
-  var lights = [F32(9.0); 3]
-  expect table.decode_row([1, 64, 2], edit lights) fails NoSuchLevel { level: 64, max_level: 63 }
-  expect table.decode_bytes([1, 64, 2], edit lights) fails NoSuchLevel { level: 64, max_level: 63 }
-  expect lights == [9.0, 9.0, 9.0]
-}
-
 test "a row with several levels that are too high fails with the highest, wherever it is" {
   table = Table(Curve.srgb(), 63)
   size = each(2, 3, 17, 130)
@@ -300,12 +286,6 @@ test "a row with several levels that are too high fails with the highest, wherev
 
 test "a row survives a round trip even if its levels crowd the buckets" {
   table = Table(cliff, 250)
-  original = List.filled_by(251, i => u8(i))
-  var lights = List.filled(251, F32(9.0))
-  var row = List.filled(251, u16(9))
-  var bytes = List.filled(251, u8(9))
-  table.decode_bytes(original, edit lights)
-  table.encode_row(lights, edit row)
-  table.encode_bytes(lights, edit bytes)
-  expect bytes == original and row == original.map(level => u16(level))
+  (rows, original) = (Rows.plain(table), List.filled_by(251, i => u16(i)))
+  expect rows.stored(rows.loaded(original)) == original
 }

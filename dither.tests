@@ -1,4 +1,4 @@
-import ./helpers { panics, srgb8 }
+import ./helpers { Rows, panics, srgb8 }
 import ./test/user/samples { cliff }
 
 test "a light gets the upper level until the noise passes its share" {
@@ -19,7 +19,7 @@ test "a share that ties with the noise goes up" {
 
   for (noise, tie, below) in ties {
     expect linear.encode_dithered(tie, noise) == 2 and linear.encode_dithered(below, noise) == 1
-    expect linear.dithered([tie, below], [noise, noise]) == [2, 1]
+    expect Rows.dithered(linear, [noise, noise]).stored([tie, below]) == [2, 1]
   }
 }
 
@@ -131,35 +131,24 @@ test "the noises that raise a light are in proportion to its share" (place: u16,
   }
 }
 
-// Dithers a row to 16-bit levels, and checks that a row of bytes would agree.
-fn Table.dithered(self, lights: [F32], noise: [u8]) -> List<u16> {
-  var levels = List.filled(lights.size, u16(9)), bytes = List.filled(lights.size, u8(9))
-  @encode_dithered_row(lights, noise, edit levels)
-  if @max_level <= 255 {
-    @encode_dithered_bytes(lights, noise, edit bytes)
-    expect bytes.map(level => u16(level)) == levels
-  }
-
-  levels
-}
-
 test "each light in a row is dithered with its own noise" {
   lights: List<F32> = [0.01, 0.01, 0.001, 0.001, 0.999, 0.999]
-  expect srgb8.dithered(lights, [100, 200, 50, 100, 200, 250]) == [26, 25, 4, 3, 255, 254]
+  expect Rows.dithered(srgb8, [100, 200, 50, 100, 200, 250]).stored(lights)
+    == [26, 25, 4, 3, 255, 254]
   expect lights.map(light => srgb8.encode(light)) == [25, 25, 3, 3, 255, 255]
 }
 
 test "a dithered row may have light that's out of range, or be empty" {
   lights: List<F32> = [F32.nan(), -1.0, 1.0, 2.0, F32.infinity()]
-  expect srgb8.dithered(lights, [7, 255, 255, 7, 255]) == [0, 0, 255, 255, 255]
-  expect srgb8.dithered([], []).is_empty()
+  expect Rows.dithered(srgb8, [7, 255, 255, 7, 255]).stored(lights) == [0, 0, 255, 255, 255]
+  expect Rows.dithered(srgb8, []).stored([]).is_empty()
 }
 
 test "a row of any length is dithered by the rule" (odd_lights: List<F32>, size: u8, salt: u8) {
   lights = odd_lights + List.filled_by(size, i => F32(i) / F32(size)) + odd_lights
   noise = List.filled_by(lights.size, i => u8.wrap(157 * i + salt))
   for table in varied_tables {
-    for i, level in table.dithered(lights, noise) {
+    for i, level in Rows.dithered(table, noise).stored(lights) {
       expect level == table.slowly_dithered(lights[i], noise[i])
     }
   }
@@ -170,7 +159,7 @@ test "a row that's loaded and saved with dither doesn't creep" {
   for table in varied_tables {
     levels = List.filled_by(table.max_level + 1, level => u16(level))
     lights = levels.map(level => table.decode(level))
-    expect table.dithered(lights, List.filled(lights.size, noise)) == levels
+    expect Rows.dithered(table, List.filled(lights.size, noise)).stored(lights) == levels
   }
 }
 
@@ -185,13 +174,13 @@ test "nor does a flat area that's blurred in between" {
 
   for noise in u8(0)..=255 {
     expect lights.map(light => table.encode_dithered(light, noise)) == levels
-    expect table.dithered(lights, List.filled(lights.size, noise)) == levels
+    expect Rows.dithered(table, List.filled(lights.size, noise)).stored(lights) == levels
   }
 }
 
 test "a dithered shadow has no bands, since each stretch of it keeps its light" {
   lights = List.filled_by(3840, i => F32(0.01 + 0.01 * F64(i) / 3839.0))
-  levels = srgb8.dithered(lights, List.filled_by(lights.size, i => u8.wrap(157 * i)))
+  levels = Rows.dithered(srgb8, List.filled_by(lights.size, i => u8.wrap(157 * i))).stored(lights)
   errors = List.filled_by(lights.size, i => srgb8.decode(levels[i]) - lights[i])
 
   // Without dither, a stretch at the edge of a band is off by nearly half a level.
@@ -203,23 +192,12 @@ test "dithering panics unless its three rows are the same size" {
   (lights, noise) = (List.filled(each(0, 2, 3), F32(0.5)), List.filled(each(0, 2, 3), u8(7)))
   size = each(0, 2, 3)
   is_uneven = noise.size != lights.size or size != lights.size
-  expect is_uneven == panics(() => {
-    var levels = List.filled(size, u16(9))
-    srgb8.encode_dithered_row(lights, noise, edit levels)
-    levels.size
-  })
-
-  expect is_uneven == panics(() => {
-    var bytes = List.filled(size, u8(9))
-    srgb8.encode_dithered_bytes(lights, noise, edit bytes)
-    bytes.size
-  })
+  rows = Rows.dithered(srgb8, noise)
+  expect panics(() => rows.encode_words(lights, size).size) == is_uneven
+  expect panics(() => rows.encode_bytes(lights, size).size) == is_uneven
 }
 
 test "dithering to bytes panics if the table's levels don't fit" {
-  expect panics(() => {
-    var bytes = [u8(9)]
-    Table(Curve.srgb(), 256).encode_dithered_bytes([0.0], [7], edit bytes)
-    bytes.size
-  })
+  table = Table(Curve.srgb(), 256)
+  expect panics(() => Rows.dithered(table, [7]).encode_bytes([0.0], 1).size)
 }

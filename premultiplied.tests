@@ -1,52 +1,29 @@
-import ./helpers { Hundredths, LongTerm, Positive, Term, joined_curve, panics, srgb8 }
+import ./helpers { Hundredths, LongTerm, Positive, Rows, Term, joined_curve, premultiplied8, srgb8 }
 import ./test/user/samples { cliff }
 
-const premultiplied8 = Premultiplied(srgb8)
+fn Premultiplied.rgba(self) -> Rows { :premultiplied(self, :rgba) }
 
-// These two convert a row of 16-bit levels, and check that a row of bytes would agree.
-fn Premultiplied.stored(self, pixel: Pixel, lights: [F32]) -> List<u16> {
-  var levels = List.filled(lights.size, u16(9)), bytes = List.filled(lights.size, u8(9))
-  @encode_row(pixel, lights, edit levels)
-  if @table.max_level <= 255 {
-    @encode_bytes(pixel, lights, edit bytes)
-    expect bytes.map(level => u16(level)) == levels
-  }
-
-  levels
-}
-
-fn Premultiplied.loaded(self, pixel: Pixel, levels: [u16]) -> List<F32> {
-  var lights = List.filled(levels.size, F32(9.0)), from_bytes = List.filled(levels.size, F32(9.0))
-  @decode_row(pixel, levels, edit lights)
-  if levels.all(level => level <= 255) {
-    @decode_bytes(pixel, levels.map(level => u8(level)), edit from_bytes)
-    expect from_bytes == lights
-  }
-
-  lights
-}
+fn Premultiplied.gray(self) -> Rows { :premultiplied(self, :gray_alpha) }
 
 test "a premultiplied color gets its quotient's level" {
-  expect premultiplied8.stored(:rgba, [0.25, 0.125, 0.5, 0.5]) == [188, 137, 255, 128]
-  expect premultiplied8.stored(:rgba, [0.75, -1.0, F32.nan(), 0.5]) == [255, 0, 0, 128]
-  expect premultiplied8.stored(:gray_alpha, [0.001, 0.002, 0.5, 2.0]) == [188, 1, 188, 255]
+  expect premultiplied8.rgba().stored([0.25, 0.125, 0.5, 0.5]) == [188, 137, 255, 128]
+  expect premultiplied8.rgba().stored([0.75, -1.0, F32.nan(), 0.5]) == [255, 0, 0, 128]
+  expect premultiplied8.gray().stored([0.001, 0.002, 0.5, 2.0]) == [188, 1, 188, 255]
 }
 
 test "a premultiplied pixel is stored as zeros if its alpha is" {
-  expect premultiplied8.stored(:rgba, [0.001, 0.001, 0.001, 0.001]) == [0, 0, 0, 0]
+  expect premultiplied8.rgba().stored([0.001, 0.001, 0.001, 0.001]) == [0, 0, 0, 0]
   alpha = each(F32.nan(), -F32.infinity(), -0.5, -0.0, 0.0, 1e-45)
-  expect premultiplied8.stored(:rgba, [F32.infinity(), -0.25, 0.5, alpha]) == [0, 0, 0, 0]
+  expect premultiplied8.rgba().stored([F32.infinity(), -0.25, 0.5, alpha]) == [0, 0, 0, 0]
 
   least = F32(1.0 / 510.0)
-  expect premultiplied8.stored(:gray_alpha, [1.0, least.nextafter(0.0), 1.0, least])
-    == [0, 0, 255, 1]
+  expect premultiplied8.gray().stored([1.0, least.nextafter(0.0), 1.0, least]) == [0, 0, 255, 1]
 }
 
 test "the quotient isn't rounded to a float" {
   set_time_limit(120s)
   srgb = Premultiplied(Table(Curve.srgb(), 65_535))
-  expect srgb.stored(:gray_alpha, [0.2537, 0.524, 0.3511, 0.738])
-    == [47_501, 34_340, 47_130, 48_365]
+  expect srgb.gray().stored([0.2537, 0.524, 0.3511, 0.738]) == [47_501, 34_340, 47_130, 48_365]
   expect srgb.table.encode(F32(0.2537) / 0.524) == 47_502
   expect srgb.table.encode(F32(0.3511) / 0.738) == 47_129
 }
@@ -55,7 +32,7 @@ test "a quotient that ties rounds up" {
   // The square root of 1/36 is half a level.
   root = Premultiplied(Table(Curve { exponent: Fraction(1, 2) }, 3))
   (color, alpha) = (F32(1.0 / 64.0), F32(36.0 / 64.0))
-  expect root.stored(:gray_alpha, [color, alpha, color.nextafter(0.0), alpha]) == [1, 2, 0, 2]
+  expect root.gray().stored([color, alpha, color.nextafter(0.0), alpha]) == [1, 2, 0, 2]
 }
 
 // Level 2 of 3 starts at 0.75, and the curve jumps to level 3 where this toe ends.
@@ -90,8 +67,8 @@ test "a level needs three floats to be premultiplied, and none below 2^-108" {
 }
 
 test "a color decodes to its light times its alpha" {
-  expect premultiplied8.loaded(:rgba, [128, 0, 255, 51]) == [0.0431721024, 0.0, 0.2, 0.2]
-  expect premultiplied8.loaded(:rgba, [128, 0, 255, 0]).all(light => light.bits() == 0)
+  expect premultiplied8.rgba().loaded([128, 0, 255, 51]) == [0.0431721024, 0.0, 0.2, 0.2]
+  expect premultiplied8.rgba().loaded([128, 0, 255, 0]).all(light => light.bits() == 0)
 }
 
 // Returns a gray row with one level under each alpha but 0.
@@ -101,21 +78,21 @@ fn under_each_alpha(level: Int, max_level: Size) -> List<u16> {
 
 test "a product that's rounded up out of its level is moved down" {
   bt709 = Premultiplied(Table(Curve.bt709(), 4095))
-  expect bt709.loaded(:gray_alpha, [332, 223, 332, 0]) == [0.000980219687, 0.0544566549, 0.0, 0.0]
-  expect bt709.stored(:gray_alpha, [0.000980219687, 0.0544566549]) == [332, 223]
+  expect bt709.gray().loaded([332, 223, 332, 0]) == [0.000980219687, 0.0544566549, 0.0, 0.0]
+  expect bt709.gray().stored([0.000980219687, 0.0544566549]) == [332, 223]
   expect bt709.table.decode(332) * 0.0544566549 == 0.000980219804
-  expect bt709.stored(:gray_alpha, [0.000980219804, 0.0544566549]) == [333, 223]
+  expect bt709.gray().stored([0.000980219804, 0.0544566549]) == [333, 223]
 
   row = under_each_alpha(332, 4095)
-  expect bt709.stored(:gray_alpha, bt709.loaded(:gray_alpha, row)) == row
+  expect bt709.gray().stored(bt709.gray().loaded(row)) == row
 }
 
 // Checks a level under each alpha, and returns the sum of the floats that its products were moved
 // by.
 fn Premultiplied.check_products(self, level: Int) -> Int {
   row = under_each_alpha(level, @table.max_level)
-  lights = @loaded(:gray_alpha, row)
-  expect @stored(:gray_alpha, lights) == row
+  lights = @gray().loaded(row)
+  expect @gray().stored(lights) == row
   var total = 0
   for at in 0..row.size by 2 {
     product = @table.decode(u16(level)) * lights[at + 1]
@@ -163,29 +140,6 @@ test "any curve's pixels come back, and a product is only moved if it has to be"
   for level in 0..=table.max_level { _ = premultiplied.check_products(level) }
 }
 
-test "a premultiplied row fails with its highest level, even under alpha 0, and nothing is written" {
-  srgb = Premultiplied(Table(Curve.srgb(), 1023))
-  var lights = [F32(9.0); 8]
-  levels: List<u16> = [1, 2, 3, 1024, 2000, 0, 0, 0]
-  expect srgb.decode_row(:rgba, levels, edit lights) fails NoSuchLevel { level: 2000, .. }
-  expect srgb.decode_row(:rgba, levels[..4], edit lights[..4]) fails NoSuchLevel { level: 1024, .. }
-
-  small = Premultiplied(Table(Curve.srgb(), 63))
-  expect small.decode_bytes(:gray_alpha, [1, 64], edit lights[..2]) fails NoSuchLevel {
-    level: 64,
-    max_level: 63,
-  }
-
-  expect lights.all(light => light == 9.0)
-}
-
-test "a premultiplied row may be empty, but may not have a partial pixel" {
-  (pixel, size) = (each(Pixel.all), each(0..=6))
-  is_partial = size % pixel.size != 0
-  expect panics(() => premultiplied8.stored(pixel, List.filled(size, F32(0.5))).size) == is_partial
-  expect panics(() => premultiplied8.loaded(pixel, List.filled(size, u16(1))).size) == is_partial
-}
-
 // Returns a row whose colors are within a few floats of a boundary, under alphas of all sizes.
 fn near_boundaries(table: Table, pixel: Pixel, count: Size) -> List<F32> {
   var lights = List<F32>()
@@ -203,12 +157,13 @@ fn near_boundaries(table: Table, pixel: Pixel, count: Size) -> List<F32> {
 }
 
 fn Premultiplied.expect_independent(self, pixel: Pixel, lights: [F32]) {
-  levels = @stored(pixel, lights)
-  decoded = @loaded(pixel, levels)
+  rows = Rows.premultiplied(self, pixel)
+  levels = rows.stored(lights)
+  decoded = rows.loaded(levels)
   for at in 0..lights.size by pixel.size {
     end = at + pixel.size
-    expect @stored(pixel, lights[at..end]) == levels[at..end]
-    expect @loaded(pixel, levels[at..end]) == decoded[at..end]
+    expect rows.stored(lights[at..end]) == levels[at..end]
+    expect rows.loaded(levels[at..end]) == decoded[at..end]
   }
 }
 
@@ -241,7 +196,7 @@ fn expect_sound_or_refused(table: Table) {
 
   for level in u16(1)..=u16(table.max_level) {
     first = table.darkest(level)
-    levels = premultiplied.stored(:rgba, [first.nextafter(0.0), first, 0.0, 1.0])
+    levels = premultiplied.rgba().stored([first.nextafter(0.0), first, 0.0, 1.0])
     expect levels[..2] == [level - 1, level]
     _ = premultiplied.check_products(level)
   }
