@@ -1,5 +1,5 @@
 import ./helpers {
-  FewLevels, Hundredths, LongTerm, Positive, Rows, Term, joined_curve, signal, srgb8,
+  FewLevels, Hundredths, LongTerm, Positive, Rows, Term, joined_curve, panics, signal, srgb8,
 }
 import ./test/user/samples { cliff }
 
@@ -34,6 +34,40 @@ test "a level above the highest is refused" {
   table = Table(Curve.srgb(), 100)
   expect table.decode(101) fails NoSuchLevel { level: 101, max_level: 100 }
   expect table.darkest(101) fails NoSuchLevel { level: 101, max_level: 100 }
+  expect table.decode(101) fails error
+    and "{error}" == "there's no level 101, since the highest is 100"
+}
+
+test "sRGB as an ICC profile rounds it works at 15 bits, and is refused at 16" {
+  icc = Curve {
+    exponent: Fraction(65_536, 157_286),
+    offset: Fraction(3417, 62_119),
+    toe_slope: Fraction(65_536, 5072),
+    toe_end: Fraction(840_367, 268_435_456),
+  }
+
+  expect Table(icc, 32_767).encode(0.5) == 24_095
+  expect Table(icc, 65_535) fails :doubles_back(:joint)
+}
+
+test "SMPTE 240M works at 14 bits, and skips a level at 15 and 16" {
+  smpte_240m = Curve {
+    exponent: Fraction(45, 100),
+    offset: Fraction(1115, 10_000),
+    toe_slope: Fraction(4),
+    toe_end: Fraction(228, 10_000),
+  }
+
+  expect Table(smpte_240m, 16_383).encode(0.5) == 11_504
+  expect Table(smpte_240m, 32_767) fails refusal
+    and "{refusal}" == "the curve skips level 2989, since no float rounds to it"
+  expect Table(smpte_240m, 65_535) fails :skips_level(5978)
+}
+
+test "a denominator of 0 panics, and so does a highest level that's out of range" {
+  (denominator, max_level) = (each(0, 1), each(0, 1, 65_536))
+  expect panics(() => Fraction(1, denominator).denominator) == (denominator == 0)
+  expect panics(() => Table(Curve.srgb(), max_level).max_level) == (max_level != 1)
 }
 
 fn expect_consistent(table: Table) {

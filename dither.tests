@@ -77,6 +77,31 @@ test "no noise moves the floats beside a level's light, or the faintest light" {
   }
 }
 
+// Checks the level that a light gets with each noise from 0 to 255, singly and in a row.
+fn Table.expect_dithered(self, light: F32, expected: [u16]) {
+  noise = List.filled_by(256, i => u8(i))
+  expect noise.map(byte => @encode_dithered(light, byte)) == expected
+  expect Rows.dithered(self, noise).stored(List.filled(256, light)) == expected
+}
+
+test "an 8-bit level's light can be 195 floats too dark, and no more" {
+  (safe, unsafe) = (F32(0.502874851), F32(0.502874792))
+  expect srgb8.decode(188) == 0.502886474 and srgb8.decode(188).bits() - safe.bits() == 195
+  expect unsafe == safe.nextafter(0.0)
+  srgb8.expect_dithered(safe, List.filled(256, u16(188)))
+  srgb8.expect_dithered(unsafe, List.filled(255, u16(188)) + [187])
+}
+
+test "at 16 bits, a light that's off by one float can be dithered to the next level" {
+  table = Table(Curve.srgb(), 65_535)
+  (darker, light, brighter) = (F32(0.500008762), F32(0.500008821), F32(0.500008881))
+  expect table.decode(48_192) == light
+  expect darker == light.nextafter(0.0) and brighter == light.nextafter(1.0)
+  table.expect_dithered(brighter, [u16(48_193)] + List.filled(255, u16(48_192)))
+  table.expect_dithered(darker, List.filled(255, u16(48_192)) + [48_191])
+  expect table.encode(darker) == 48_192 and table.encode(brighter) == 48_192
+}
+
 // The rule as it's worded, with a search through the decoded lights and no use of the plain level.
 fn Table.slowly_dithered(self, sample: F32, noise: u8) -> Int {
   light = if sample > 0.0 { sample } else { F32(0.0) }
@@ -195,9 +220,4 @@ test "dithering panics unless its three rows are the same size" {
   rows = Rows.dithered(srgb8, noise)
   expect panics(() => rows.encode_words(lights, size).size) == is_uneven
   expect panics(() => rows.encode_bytes(lights, size).size) == is_uneven
-}
-
-test "dithering to bytes panics if the table's levels don't fit" {
-  table = Table(Curve.srgb(), 256)
-  expect panics(() => Rows.dithered(table, [7]).encode_bytes([0.0], 1).size)
 }

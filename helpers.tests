@@ -29,9 +29,10 @@ pub fn signal(curve: Curve, light: F64) -> F64 {
   (1.0 + offset) * light.pow(curve.exponent.approximate()) - offset
 }
 
-pub fn panics<E: Copy>(convert: fn() -> Size fails E) -> Bool {
+// A failure, such as NoSuchLevel, isn't a panic, and is passed on.
+pub fn panics<E: Copy>(convert: fn() -> Size fails E) -> Bool fails E {
   sim.allow_panics(1)
-  _ = tasks.isolated(() => convert()) catch _ { return true }
+  _ = tasks.isolated(() => convert()) catch tasks.StopReport(_) { return true }
   false
 }
 

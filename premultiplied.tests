@@ -63,6 +63,8 @@ test "a level needs three floats to be premultiplied, and none below 2^-108" {
     level: 1,
   }
 
+  expect Premultiplied(Table(Curve { exponent: Fraction(1, 109) }, 1)) fails error
+    and "{error}" == "level 1 is too narrow or too dark to be premultiplied"
   expect Premultiplied(Table(Curve { exponent: Fraction(1, 108) }, 1)) succeeds
 }
 
