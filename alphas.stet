@@ -1,6 +1,6 @@
 // Converts alpha, which never goes through a curve.
 import big
-import ./exact { Bits, Light, white_bits }
+import ./float_bits { Bits, Light, white_bits }
 import ./floats { counted, floats_round_closely, one, value }
 import ./levels { MaxLevel }
 import ./meaning { clamped }

@@ -10,7 +10,7 @@
 part colors, starts
 
 import masks
-import ./exact { white_bits }
+import ./float_bits { white_bits }
 import ./layout { Layout, Margin, max_shift }
 import ./meaning { clamped }
 import ./pixel { Pixel }

@@ -1,10 +1,10 @@
 // Says what floats are worth, and what the claims about alpha suppose of their arithmetic.
 //
-// The prover can't follow a rounded product or quotient into its bits. So a claim that needs one
-// starts with `if floats_round_closely()`. IEEE 754 promises more than that, and floats.tests tries
+// The prover can't follow a rounded product or quotient into its bits. So a lemma that needs one
+// says `require floats_round_closely()`. IEEE 754 promises more than that, and floats.tests tries
 // it. None of this is compiled.
 import big { power }
-import ./exact { Bits, Light, least_normal_bits, white_bits }
+import ./float_bits { Bits, Light, least_normal_bits, white_bits }
 import ./meaning { clamped }
 
 // A float's exact value, as a multiple of the smallest float.

@@ -4,7 +4,7 @@
 // Boundaries are usually much closer in bright light than in dark. So the floats are first divided
 // into zones by their top byte, which stands for two octaves, and each zone has its own shift. The
 // darkest zone goes all the way down to 0.
-import ./exact { Bits, white_bits }
+import ./float_bits { Bits, white_bits }
 
 // The floats of a bucket differ only in this many bits, or fewer.
 pub const max_shift = 16

@@ -1,6 +1,6 @@
 // Divides the floats from 0 to 1 among a curve's levels, or refuses the curve.
 import ./curve { Curve }
-import ./exact { Bits, Light, white_bits }
+import ./float_bits { Bits, Light, white_bits }
 import ./meaning { falls_at_joint, falls_over, has_reached, is_boundary, is_nearest, rounds_to }
 import ./rising { first_float_is_boundary, stays_reached_halfway }
 import ./ruler { Ruler }

@@ -9,7 +9,7 @@
 // or when n * b + a * d is negative.
 import big { power }
 import ./curve { Curve }
-import ./exact { Bits, Light, light_of, white_bits }
+import ./float_bits { Bits, Light, light_of, white_bits }
 
 // The float that a light is encoded as. NaN and negative light are black, and light above 1 is
 // white.

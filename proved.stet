@@ -2,7 +2,7 @@
 // what a caller can see, so they don't depend on how meaning.stet describes a curve.
 import ./alphas
 import ./brightness { Premultiplied, Table }
-import ./exact { white_bits }
+import ./float_bits { white_bits }
 import ./floats { counted, floats_round_closely }
 import ./meaning { clamped }
 import ./shares

@@ -6,7 +6,7 @@
 import ./alphas
 import ./buckets { Buckets, estimate }
 import ./curve { Curve }
-import ./exact { Bits, Light, least_normal_bits, white_bits }
+import ./float_bits { Bits, Light, least_normal_bits, white_bits }
 import ./floats { counted, floats_round_closely }
 import ./levels { MaxLevel, are_exact, rises_through_all }
 import ./meaning { clamped, is_boundary, quotient_rounds_to }

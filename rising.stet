@@ -3,7 +3,7 @@
 import big { power }
 import ./bounds { exponents_multiply, power_grows }
 import ./curve { Curve }
-import ./exact { Bits, Light, white_bits }
+import ./float_bits { Bits, Light, white_bits }
 import ./floats { one, value, value_is_fraction }
 import ./meaning {
   exact_goal, exact_weight, falls_over, has_reached, is_at_least, is_boundary, is_on_toe,

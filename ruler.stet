@@ -1,7 +1,8 @@
 // Finds exactly where a curve reaches a signal, by the inequalities in meaning.stet.
 import big { Integer }
 import ./curve { Curve }
-import ./exact { Bits, Light, Monomial, Power, white_bits }
+import ./exact { Monomial, Power }
+import ./float_bits { Bits, Light, white_bits }
 import ./meaning {
   exact_goal, exact_weight, has_reached, is_below_top_of_toe, quotient_is_at_least, rises_through,
 }

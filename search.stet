@@ -1,5 +1,5 @@
 // Finds where a costly test starts to pass, in very few tries if it's given a good guess.
-import ./exact { Bits }
+import ./float_bits { Bits }
 
 // Returns the first of low..high that passes, or high if none does. Everything after a number that
 // passes has to pass too.

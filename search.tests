@@ -1,4 +1,4 @@
-import ./exact { white_bits }
+import ./float_bits { white_bits }
 
 test "the answer doesn't depend on the guess" (a: Bits, b: Bits, first: Bits, guess: Int) {
   (low, high) = (min(a, b), max(a, b))

@@ -3,7 +3,7 @@
 // Floats would round that share, and even an F64 can't hold the gap between two that are many
 // octaves apart. So this works on their mantissas, in integers that fit a vector's 32-bit lanes.
 import big { power }
-import ./exact { least_normal_bits, white_bits }
+import ./float_bits { least_normal_bits, white_bits }
 import ./floats { value }
 
 // Whether light - low is at least (noise + 1/2) / 256 of high - low. It takes the floats' bits.

@@ -1,5 +1,5 @@
 import big { Integer }
-import ./exact { Bits }
+import ./float_bits { Bits }
 
 // A float as a multiple of 2^-172, worked out without looking at its bits.
 fn in_full(bits: Bits) -> Integer {

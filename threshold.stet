@@ -1,7 +1,7 @@
 // Places a boundary among the quotients of two floats, which lie far closer than floats do.
 import big { power }
 import ./curve { Curve }
-import ./exact { Bits, Light, least_normal_bits }
+import ./float_bits { Bits, Light, least_normal_bits }
 import ./floats { value }
 import ./meaning { is_boundary, quotient_is_at_least, rises_through }
 import ./ratio { Ratio, max_bottom }

@@ -1,6 +1,6 @@
-// Checks that every float from 0 to 1 is read as its true value. The claims read floats with the
-// same function as the code does, so no proof would notice a slip.
-import ../exact { Light, white_bits }
+// Checks that every float from 0 to 1 is read as its true value. The proofs only show that
+// `Light.of_float` agrees with `light_of`, and would miss a slip in both.
+import ../float_bits { Light, white_bits }
 
 fn main() -> u8 {
   // An F64 holds each of these, and its product with a mantissa, exactly.

@@ -1,0 +1,48 @@
+// Reads a float from its bits.
+import big { power }
+
+// The bits of the F32 1.0.
+pub const white_bits = 0x3f80_0000
+
+// The bits of 2^-126. Below that, a float's mantissa has fewer than 24 bits.
+pub const least_normal_bits = 1 << 23
+
+// The bits of an F32 from 0 to 1. They're in the same order as the floats, and adding 1 gives the
+// next float.
+pub type Bits = Int where 0 <= it <= white_bits
+
+// The number mantissa / 2^shift. It can hold any float from 0 to 1 exactly, and also the points
+// between two floats that `halfway_after` and `ruler.slice_end` return.
+pub data Light { mantissa: Size, shift: u8 }
+
+// The number times 2^255, which is whole.
+spec fn Light.scaled(self) -> Int { @mantissa * power(2, 255 - @shift) }
+
+// The value of a float, for the definitions that a `proved require` uses. If one of those calls
+// code, a user's `must not panic` may not rely on the package's claims.
+pub spec fn light_of(bits: Bits) -> Light {
+  (exponent, fraction) = (bits / (1 << 23), bits % (1 << 23))
+  if exponent == 0 { return Light { mantissa: fraction, shift: 149 } }
+  Light { mantissa: (1 << 23) + fraction, shift: u8(150 - exponent) }
+}
+
+// Returns the value of a float. It's proved to agree with `light_of`, but not that either is the
+// float's true value, so test/float_values.stet tries every one.
+pub fn Light.of_float(bits: Bits) -> Light {
+  claim result == light_of(bits)
+
+  exponent = bits / (1 << 23)
+  fraction = bits % (1 << 23)
+  if exponent == 0 { return Light { mantissa: fraction, shift: 149 } }
+  Light { mantissa: (1 << 23) + fraction, shift: u8(150 - exponent) }
+}
+
+// Returns the number that's halfway from a float to the next one.
+pub fn Light.halfway_after(bits: Bits) -> Light {
+  claim if bits < white_bits {
+    2 * result.scaled() == Light.of_float(bits).scaled() + Light.of_float(bits + 1).scaled()
+  }
+
+  float = Light.of_float(bits)
+  Light { mantissa: 2 * float.mantissa + 1, shift: float.shift + 1 }
+}
