@@ -1,6 +1,6 @@
 // Converts alpha, which never goes through a curve.
 import big
-import ./float_bits { Bits, Light, white_bits }
+import ./float_bits { Bits, Light, bits_or_zero, normal_mantissa, normal_shift, white_bits }
 import ./floats { counted, floats_round_closely, one, value }
 import ./levels { MaxLevel }
 import ./meaning { clamped }
@@ -20,8 +20,8 @@ pub spec fn rounds_to(alpha: F32, max_level: Int, level: Int) -> Bool {
 pub inline fn encode(alpha: F32, max_level: MaxLevel) -> u32 {
   claim result <= max_level
 
-  bits = (if alpha > 0.0 { alpha } else { F32(0.0) }).bits().clamp(faint_bits, white_bits)
-  rounded(bits % (1 << 23) + (1 << 23), 150 - (bits >> 23), max_level)
+  bits = bits_or_zero(alpha).clamp(faint_bits, white_bits)
+  rounded(normal_mantissa(bits), normal_shift(bits), max_level)
 }
 
 // Rounds mantissa / 2^shift * max_level.

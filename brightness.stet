@@ -17,7 +17,7 @@ import cpu/simd512
 import ./alphas
 import ./buckets { Buckets }
 import ./curve as curves
-import ./float_bits { Bits, least_normal_bits, white_bits }
+import ./float_bits { Bits, bits_or_zero, least_normal_bits, white_bits }
 import ./floats { counted, floats_round_closely, one, value }
 import ./fraction
 import ./levels as placing

@@ -10,7 +10,7 @@
 part colors, starts
 
 import masks
-import ./float_bits { white_bits }
+import ./float_bits { bits_or_zero, white_bits }
 import ./layout { Layout, Margin, max_shift }
 import ./meaning { clamped }
 import ./pixel { Pixel }
@@ -218,7 +218,7 @@ pub inline fn Buckets.fill<T: Plain>(
   }
 
   prove every light in lights {
-    @may_be_crowded(bits_of(light)) or @uncrowded_level(light) == @level(light)
+    @may_be_crowded(bits_or_zero(light)) or @uncrowded_level(light) == @level(light)
   } by {
     @only_crowds_need_a_search(light)
   }
@@ -227,10 +227,11 @@ pub inline fn Buckets.fill<T: Plain>(
   for i, light in lights {
     // Only the crowded lights from here on can still be wrong.
     invariant every j, other in lights {
-      (j >= i and @may_be_crowded(bits_of(other))) or identical(levels[j], narrow(@level(other)))
+      (j >= i and @may_be_crowded(bits_or_zero(other)))
+        or identical(levels[j], narrow(@level(other)))
     }
 
-    if @may_be_crowded(bits_of(light)) { levels[i] = narrow(@level(light)) }
+    if @may_be_crowded(bits_or_zero(light)) { levels[i] = narrow(@level(light)) }
   }
 }
 
@@ -295,7 +296,7 @@ inline fn Buckets.find_buckets(
 
   (at, slot) = (min(block, lights.size - block_size), slot_of(block))
   for k in 0..block_size {
-    bits = bits_of(lights[at + k])
+    bits = bits_or_zero(lights[at + k])
     ring.lows[slot + k] = bits % one_level
     bucket = if is_uniform { @layout.uniform_bucket(bits) } else { @layout.zoned_bucket(bits) }
 
@@ -311,32 +312,27 @@ spec fn Buckets.is_waiting(self, lights: [F32], block: Int, ring: Ring) -> Bool 
   (at, slot) = (min(block, lights.size - block_size), block % ring_size / block_size * block_size)
   every k in 0..block_size {
     ring.buckets[slot + k] == @row_bucket(lights[at + k])
-      and ring.lows[slot + k] == bits_of(lights[at + k]) % one_level
+      and ring.lows[slot + k] == bits_or_zero(lights[at + k]) % one_level
   }
 }
 
 // A row clamps a light's bucket, where `level` clamps the light.
 spec fn Buckets.row_bucket(self, light: F32) -> Int {
-  @layout.number(bits_of(light)).clamp(0, @entries.size - 1)
+  @layout.number(bits_or_zero(light)).clamp(0, @entries.size - 1)
 }
 
 spec fn Buckets.uncrowded_level(self, light: F32) -> u32 {
-  u32((@entries[@row_bucket(light)] + bits_of(light) % one_level) / one_level)
+  u32((@entries[@row_bucket(light)] + bits_or_zero(light) % one_level) / one_level)
 }
 
 proof fn Buckets.only_crowds_need_a_search(self, light: F32) {
-  claim @may_be_crowded(bits_of(light)) or @uncrowded_level(light) == @level(light)
+  claim @may_be_crowded(bits_or_zero(light)) or @uncrowded_level(light) == @level(light)
 
-  @layout.ends_are_in_order(bits_of(light))
+  @layout.ends_are_in_order(bits_or_zero(light))
 }
 
 // Returns where the block that starts at this place in a row waits in the ring.
 inline fn slot_of(block: Size) -> Size { block & (ring_size - block_size) }
-
-// Returns a float's bits, or 0 for NaN and negative light.
-pub inline fn bits_of(light: F32) -> u32 {
-  (if light > 0.0 { light } else { F32(0.0) }).bits()
-}
 
 inline fn correct(entry: u32, low: LowBits) -> u32 { (entry + low) / one_level }
 

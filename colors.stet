@@ -30,7 +30,7 @@ pub inline fn Buckets.sure_level(self, light: F32) -> u32? {
       and is_in_level(@starts(), clamped(light) + @margin, level)
   }
 
-  bits = bits_of(light)
+  bits = bits_or_zero(light)
   proof @layout.ends_are_in_order(bits)
   sum = @entries[@layout.zoned_bucket(bits).clamp(0, i32(@entries.size - 1))] + bits % one_level
   if @crowd_end > 0 or @is_about_to_carry(sum) { none } else { sum / one_level }
@@ -42,7 +42,7 @@ inline fn Buckets.is_about_to_carry(self, sum: u32) -> Bool {
 
 // A float's entry plus its low bits.
 spec fn Buckets.sum(self, light: F32) -> u32 {
-  u32(@entries[@row_bucket(light)] + bits_of(light) % one_level)
+  u32(@entries[@row_bucket(light)] + bits_or_zero(light) % one_level)
 }
 
 // The sure level of an estimate, or else the one that was settled.

@@ -55,7 +55,7 @@ inline fn Table.dither(self, plain: u32, light: F32, noise: u8) -> u32 {
 
   claim result <= @max_level
 
-  (bits, plain_bits) = (buckets.bits_of(light), @palette.lights[plain].bits())
+  (bits, plain_bits) = (bits_or_zero(light), @palette.lights[plain].bits())
 
   // Light that's beyond the first or last level has that one on both sides.
   other = if bits < plain_bits { max(plain, 1) - 1 } else { min(plain + 1, u32(@max_level)) }

@@ -22,3 +22,9 @@ test "so is each bit of the fraction, in every octave" {
     }
   }
 }
+
+test "NaN and negative floats count as 0, and the others keep their bits" {
+  expect bits_or_zero(each(F32.nan(), -F32.nan(), -F32.infinity(), -1.0, -1e-45, -0.0, 0.0)) == 0
+  sample: F32 = each(1e-45, 0.5, 1.0, 2.0, F32.infinity())
+  expect bits_or_zero(sample) == sample.bits()
+}

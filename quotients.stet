@@ -6,7 +6,7 @@
 import ./alphas
 import ./buckets { Buckets, estimate }
 import ./curve { Curve }
-import ./float_bits { Bits, Light, least_normal_bits, white_bits }
+import ./float_bits { Bits, Light, bits_or_zero, least_normal_bits, white_bits }
 import ./floats { counted, floats_round_closely }
 import ./levels { MaxLevel, are_exact, rises_through_all }
 import ./meaning { clamped, is_boundary, quotient_rounds_to }
@@ -122,9 +122,7 @@ fn Quotients.settle(self, color: F32, alpha: F32) -> u32 {
 }
 
 // Returns the value that a color or an alpha counts as.
-inline fn exactly(sample: F32) -> Light {
-  Light.of_float(if sample > 0.0 { min(sample.bits(), white_bits) } else { 0 })
-}
+inline fn exactly(sample: F32) -> Light { Light.of_float(min(bits_or_zero(sample), white_bits)) }
 
 pub proof fn Quotients.level_is_exact(self, color: F32, alpha: F32) {
   require floats_round_closely(), alphas.encode(alpha, @max_level) > 0

@@ -1,7 +1,7 @@
 // Places a boundary among the quotients of two floats, which lie far closer than floats do.
 import big { power }
 import ./curve { Curve }
-import ./float_bits { Bits, Light, least_normal_bits }
+import ./float_bits { Bits, Light, fraction_bits, least_normal_bits }
 import ./floats { value }
 import ./meaning { is_boundary, quotient_is_at_least, rises_through }
 import ./ratio { Ratio, max_bottom }
@@ -9,7 +9,7 @@ import ./rising { quotients_rise, reached_is_at_least }
 import ./ruler { Ruler, slice_bits, slice_end }
 
 // How many slices there are from one power of two to the next.
-const octave = 1 << (23 + slice_bits)
+const slices_per_octave = 1 << (fraction_bits + slice_bits)
 
 // The least quotient at which a curve has reached a boundary. It's top / bottom / 2^shift, in half
 // the space that a Ratio would take.
@@ -45,20 +45,30 @@ pub fn Threshold.new(ruler: Ruler, mark: Size, first: Bits) -> Threshold {
   claim result.is_exact(curve, mark, ruler.steps)
 
   slice = ruler.first_slice_at(mark, first - 1)
-  (short, shift) = (slice_end(first - 1, slice - 1).mantissa, Light.of_float(first - 1).shift - 23)
+  (short, shift) =
+    (slice_end(first - 1, slice - 1).mantissa, Light.of_float(first - 1).shift - fraction_bits)
   proof boundary_is_in_slice(curve, first, slice, mark, ruler.steps)
 
   // The slice after `short` is too thin to hold two Ratios, so the answer is the next Ratio or the
   // one after that.
-  next = Ratio.after(short, octave)
+  next = Ratio.after(short, slices_per_octave)
   prove every other: Ratio {
     next.is_at_most(other) or not is_there(curve, other.top, other.bottom, shift, mark, ruler.steps)
   } by {
-    stays_there(curve, other.top, other.bottom, short, octave, shift, mark, ruler.steps)
+    stays_there(curve, other.top, other.bottom, short, slices_per_octave, shift, mark, ruler.steps)
   }
 
-  is_past_slice = i128(next.top) * octave >= i128(short + 1) * next.bottom
-  proof stays_there(curve, short + 1, octave, next.top, next.bottom, shift, mark, ruler.steps)
+  is_past_slice = i128(next.top) * slices_per_octave >= i128(short + 1) * next.bottom
+  proof stays_there(
+    curve,
+    short + 1,
+    slices_per_octave,
+    next.top,
+    next.bottom,
+    shift,
+    mark,
+    ruler.steps,
+  )
   if is_past_slice or ruler.is_reached_at(mark, next, shift) {
     return Threshold { top: u32(next.top), bottom: u32(next.bottom), shift }
   }
@@ -72,7 +82,16 @@ pub fn Threshold.new(ruler: Ruler, mark: Size, first: Bits) -> Threshold {
   }
 
   proof slice_holds_one(short, next, second)
-  proof stays_there(curve, short + 1, octave, second.top, second.bottom, shift, mark, ruler.steps)
+  proof stays_there(
+    curve,
+    short + 1,
+    slices_per_octave,
+    second.top,
+    second.bottom,
+    shift,
+    mark,
+    ruler.steps,
+  )
   Threshold { top: u32(second.top), bottom: u32(second.bottom), shift }
 }
 
@@ -169,9 +188,9 @@ proof fn stays_there(curve: Curve, a: Int, b: Int, x: Int, y: Int, shift: Int, n
 }
 
 proof fn slice_holds_one(short: Int, next: Ratio, second: Ratio) {
-  require short * next.bottom < next.top * octave, not second.is_at_most(next)
+  require short * next.bottom < next.top * slices_per_octave, not second.is_at_most(next)
 
-  claim (short + 1) * second.bottom <= second.top * octave
+  claim (short + 1) * second.bottom <= second.top * slices_per_octave
 }
 
 // The search doesn't try the first slice's start or the last one's end, which are floats.
@@ -185,11 +204,11 @@ proof fn boundary_is_in_slice(curve: Curve, first: Bits, slice: Bits, n: Int, d:
   require slice == 1 or not meaning.has_reached(curve, start, n, d)
   require slice == 1 << slice_bits or meaning.has_reached(curve, end, n, d)
 
-  claim not is_there(curve, start.mantissa, octave, before.shift - 23, n, d)
-  claim is_there(curve, end.mantissa, octave, before.shift - 23, n, d)
+  claim not is_there(curve, start.mantissa, slices_per_octave, before.shift - fraction_bits, n, d)
+  claim is_there(curve, end.mantissa, slices_per_octave, before.shift - fraction_bits, n, d)
 
   unit = power(2, start.shift)
-  big.exponents_add(2, 23 + slice_bits, before.shift - 23)
+  big.exponents_add(2, fraction_bits + slice_bits, before.shift - fraction_bits)
   big.exponents_add(2, slice_bits, before.shift)
   prove not quotient_is_at_least(curve, start.mantissa, unit, n, d) by {
     if slice == 1 {
