@@ -200,28 +200,13 @@ pub simd fn Table.decode_row(self, levels: [u16], edit lights: [F32]) fails NoSu
   claim never allocates
   claim never panics
   claim terminates
-  claim fails == levels.any(level => level > @max_level)
-  claim if fails { identical(lights, old lights) }
-  claim if fails error {
-    error.level == levels.max() and error.max_level == @max_level
-  }
-
+  claim if fails error { @refuses(levels, error, old lights, lights) }
   claim if succeeds {
-    every i, level in levels { identical(lights[i], @decode(level)) }
+    @has_all(levels) and every i, level in levels { identical(lights[i], @decode(level)) }
   }
 
   prefetch_start(levels, item_bytes: 2)
-  if @max_level < u16.max_value() {
-    var highest = u16(0)
-    for i, level in levels {
-      invariant every j in 0..i { levels[j] <= highest }
-
-      highest = max(highest, level)
-    }
-
-    @check(highest)
-  }
-
+  if @max_level < u16.max_value() { @check(highest(levels, u16(0))) }
   @palette.fill(levels, edit lights, item_bytes: 2, widen: level => level)
 }
 
@@ -232,33 +217,50 @@ pub simd fn Table.decode_bytes(self, levels: [u8], edit lights: [F32]) fails NoS
   claim never allocates
   claim never panics
   claim terminates
-  claim fails == levels.any(level => level > @max_level)
-  claim if fails { identical(lights, old lights) }
-  claim if fails error {
-    error.level == levels.max() and error.max_level == @max_level
-  }
-
+  claim if fails error { @refuses(levels, error, old lights, lights) }
   claim if succeeds {
-    every i, level in levels { identical(lights[i], @decode(level)) }
+    @has_all(levels) and every i, level in levels { identical(lights[i], @decode(level)) }
   }
 
   prefetch_start(levels, item_bytes: 1)
-  if @max_level < u8.max_value() {
-    var highest = u8(0)
-    for i, level in levels {
-      invariant every j in 0..i { levels[j] <= highest }
-
-      highest = max(highest, level)
-    }
-
-    @check(highest)
-  }
-
+  if @max_level < u8.max_value() { @check(highest(levels, u8(0))) }
   if @max_level == u8.max_value() {
     @palette.fill_bytes(levels, edit lights)
   } else {
     @palette.fill(levels, edit lights, item_bytes: 1, widen: level => u16(level))
   }
+}
+
+// Every call that decodes a row succeeds just if the table has all its levels.
+spec fn Table.has_all(self, levels: [Int]) -> Bool {
+  every level in levels { level <= @max_level }
+}
+
+// Otherwise it fails with the highest, and its lights are as they were.
+spec fn Table.refuses(
+  self,
+  levels: [Int],
+  error: NoSuchLevel,
+  before: [F32],
+  after: [F32],
+) -> Bool {
+  not @has_all(levels)
+    and error.level == levels.max()
+    and error.max_level == @max_level
+    and identical(after, before)
+}
+
+// Returns a row's highest level, or `zero` if it's empty. It works in the row's own type, since a
+// vector holds twice as many bytes as words. `levels.max()` would leave guards in its loop.
+inline fn highest<T: Plain + Ordered>(levels: [T], zero: T) -> T {
+  var found = zero
+  for i, level in levels {
+    invariant every j in 0..i { levels[j] <= found }
+
+    found = max(found, level)
+  }
+
+  found
 }
 
 inline fn Table.check(self, level: u16) fails NoSuchLevel {

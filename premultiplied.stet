@@ -114,6 +114,11 @@ pub proof fn Premultiplied.color_level_is_exact(self, color: F32, alpha: F32) {
   if alphas.encode(alpha, @table.max_level) > 0 { @quotients.level_is_exact(color, alpha) }
 }
 
+// The level that a row gives a color or an alpha, in a pixel with this alpha.
+spec fn Premultiplied.sample_level(self, sample: F32, alpha: F32, is_alpha: Bool) -> Int {
+  if is_alpha { @table.straight_level(sample, is_alpha) } else { @color_level(sample, alpha) }
+}
+
 // Gives each color the level of its exact quotient by its float alpha. Alpha is encoded as in a
 // straight row, and if its level is 0 then so are its colors'.
 pub simd fn Premultiplied.encode_row(self, pixel: Pixel, lights: [F32], edit levels: [u16]) {
@@ -123,12 +128,7 @@ pub simd fn Premultiplied.encode_row(self, pixel: Pixel, lights: [F32], edit lev
   claim never panics
   claim terminates
   claim every i, light in lights {
-    levels[i]
-      == if pixel.is_alpha(i) {
-        @table.straight_level(light, is_alpha: true)
-      } else {
-        @color_level(light, lights[pixel.alpha_of(i)])
-      }
+    levels[i] == @sample_level(light, lights[pixel.alpha_of(i)], pixel.is_alpha(i))
   }
 
   @quotients.fill(pixel, lights, edit levels, level => u16(level))
@@ -143,12 +143,7 @@ pub simd fn Premultiplied.encode_bytes(self, pixel: Pixel, lights: [F32], edit l
   claim never panics
   claim terminates
   claim every i, light in lights {
-    levels[i]
-      == if pixel.is_alpha(i) {
-        @table.straight_level(light, is_alpha: true)
-      } else {
-        @color_level(light, lights[pixel.alpha_of(i)])
-      }
+    levels[i] == @sample_level(light, lights[pixel.alpha_of(i)], pixel.is_alpha(i))
   }
 
   @quotients.fill(pixel, lights, edit levels, level => u8(level))
@@ -184,6 +179,13 @@ pub proof fn Premultiplied.color_light_is_nearest(self, level: u16, alpha_level:
   }
 }
 
+// The float that a row gives a color or an alpha, in a pixel whose alpha has this level.
+spec fn Premultiplied.sample_light(self, level: u16, alpha_level: u16, is_alpha: Bool) -> F32 {
+  require level <= @table.max_level
+
+  if is_alpha { @table.straight_light(level, is_alpha) } else { @color_light(level, alpha_level) }
+}
+
 // Gives each color the float product of its level's light and its decoded alpha. If that wouldn't
 // encode back to the level, it gets the nearest float that does. If any level is too high, it
 // writes nothing, and fails with the highest.
@@ -194,22 +196,10 @@ pub simd fn Premultiplied.decode_row(self, pixel: Pixel, levels: [u16], edit lig
   claim never allocates
   claim never panics
   claim terminates
-  claim fails == levels.any(level => level > @table.max_level)
-  claim if fails { identical(lights, old lights) }
-  claim if fails error {
-    error.level == levels.max() and error.max_level == @table.max_level
-  }
-
+  claim if fails error { @table.refuses(levels, error, old lights, lights) }
   claim if succeeds {
-    every i, level in levels {
-      identical(
-        lights[i],
-        if pixel.is_alpha(i) {
-          @table.straight_light(level, is_alpha: true)
-        } else {
-          @color_light(level, levels[pixel.alpha_of(i)])
-        },
-      )
+    @table.has_all(levels) and every i, level in levels {
+      identical(lights[i], @sample_light(level, levels[pixel.alpha_of(i)], pixel.is_alpha(i)))
     }
   }
 
@@ -225,22 +215,10 @@ pub simd fn Premultiplied.decode_bytes(self, pixel: Pixel, levels: [u8], edit li
   claim never allocates
   claim never panics
   claim terminates
-  claim fails == levels.any(level => level > @table.max_level)
-  claim if fails { identical(lights, old lights) }
-  claim if fails error {
-    error.level == levels.max() and error.max_level == @table.max_level
-  }
-
+  claim if fails error { @table.refuses(levels, error, old lights, lights) }
   claim if succeeds {
-    every i, level in levels {
-      identical(
-        lights[i],
-        if pixel.is_alpha(i) {
-          @table.straight_light(level, is_alpha: true)
-        } else {
-          @color_light(level, levels[pixel.alpha_of(i)])
-        },
-      )
+    @table.has_all(levels) and every i, level in levels {
+      identical(lights[i], @sample_light(level, levels[pixel.alpha_of(i)], pixel.is_alpha(i)))
     }
   }
 

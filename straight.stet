@@ -51,14 +51,9 @@ pub simd fn Table.decode_straight_row(self, pixel: Pixel, levels: [u16], edit li
   claim never allocates
   claim never panics
   claim terminates
-  claim fails == levels.any(level => level > @max_level)
-  claim if fails { identical(lights, old lights) }
-  claim if fails error {
-    error.level == levels.max() and error.max_level == @max_level
-  }
-
+  claim if fails error { @refuses(levels, error, old lights, lights) }
   claim if succeeds {
-    every i, level in levels {
+    @has_all(levels) and every i, level in levels {
       identical(lights[i], @straight_light(level, pixel.is_alpha(i)))
     }
   }
@@ -75,14 +70,9 @@ pub simd fn Table.decode_straight_bytes(self, pixel: Pixel, levels: [u8], edit l
   claim never allocates
   claim never panics
   claim terminates
-  claim fails == levels.any(level => level > @max_level)
-  claim if fails { identical(lights, old lights) }
-  claim if fails error {
-    error.level == levels.max() and error.max_level == @max_level
-  }
-
+  claim if fails error { @refuses(levels, error, old lights, lights) }
   claim if succeeds {
-    every i, level in levels {
+    @has_all(levels) and every i, level in levels {
       identical(lights[i], @straight_light(level, pixel.is_alpha(i)))
     }
   }
