@@ -235,7 +235,7 @@ pub inline fn Buckets.fill<T: Plain>(
   }
 }
 
-// Encodes a row as if no bucket were crowded. The last block overlaps the one before it.
+// Encodes a row as if no bucket were crowded.
 inline fn Buckets.fill_blocks<T: Plain>(
   self,
   lights: [F32],
@@ -259,7 +259,7 @@ inline fn Buckets.fill_blocks<T: Plain>(
     }
 
     @find_buckets(lights, block + lead, edit ring, is_uniform)
-    (at, slot) = (min(block, lights.size - block_size), slot_of(block))
+    (at, slot) = (start_of(block, lights.size), slot_of(block))
     lights.prefetch(at + prefetch_distance)
     var entries = [u32(0); block_size]
     for k in 0..block_size {
@@ -294,7 +294,7 @@ inline fn Buckets.find_buckets(
       or (ring.buckets[i] == (old ring).buckets[i] and ring.lows[i] == (old ring).lows[i])
   }
 
-  (at, slot) = (min(block, lights.size - block_size), slot_of(block))
+  (at, slot) = (start_of(block, lights.size), slot_of(block))
   for k in 0..block_size {
     bits = bits_or_zero(lights[at + k])
     ring.lows[slot + k] = bits % one_level
@@ -305,7 +305,8 @@ inline fn Buckets.find_buckets(
   }
 }
 
-// Whether the ring has the buckets and low bits of the block that starts at this place in a row.
+// Whether the ring has the buckets and low bits of this block of a row. It works out the two places
+// for itself, so that it checks `start_of` and `slot_of`.
 spec fn Buckets.is_waiting(self, lights: [F32], block: Int, ring: Ring) -> Bool {
   require lights.size >= block_size, block >= 0
 
@@ -331,7 +332,11 @@ proof fn Buckets.only_crowds_need_a_search(self, light: F32) {
   @layout.ends_are_in_order(bits_or_zero(light))
 }
 
-// Returns where the block that starts at this place in a row waits in the ring.
+// Blocks are named by the multiples of `block_size`. Each starts at that place in a row of this
+// size, unless it would run past the end. Then it's moved back, and overlaps the one before it.
+inline fn start_of(block: Size, size: Size) -> Int { min(block, size - block_size) }
+
+// Returns where a block waits in the ring.
 inline fn slot_of(block: Size) -> Size { block & (ring_size - block_size) }
 
 inline fn correct(entry: u32, low: LowBits) -> u32 { (entry + low) / one_level }

@@ -1,4 +1,12 @@
 // Encodes a row of premultiplied colors, from estimates of their lights.
+//
+// A color's light is its exact quotient by alpha, and dividing in floats only estimates that. An
+// estimate's level is *sure* if no boundary comes within the next `margin` floats. Its bucket's
+// entry shows that for free, since the addition would be about to carry.
+//
+// Nearly every color is sure. For the others, and for every color if any bucket is crowded, the
+// caller's function *settles* the level, which is exact but slow. quotients.stet has that function,
+// and says why its margin of two floats is enough.
 
 part of buckets
 
@@ -45,13 +53,33 @@ spec fn Buckets.sum(self, light: F32) -> u32 {
   u32(@entries[@row_bucket(light)] + bits_or_zero(light) % one_level)
 }
 
-// The sure level of an estimate, or else the one that was settled.
-pub spec fn Buckets.color_level(self, light: F32, settled: u32) -> u32 {
+// The sure level of an estimate, or else the one that was settled. Its body is how a block works
+// that out.
+pub spec fn Buckets.sure_or_settled(self, light: F32, settled: u32) -> u32 {
   opaque
 
   claim result == (@sure_level(light) else settled)
 
   if @crowd_end > 0 or @is_about_to_carry(@sum(light)) { settled } else { @sum(light) / one_level }
+}
+
+// Whether each color in a row has the sure level of its estimate, or else the one that's settled.
+spec fn Buckets.has_colors<T: Plain>(
+  self,
+  pixel: Pixel,
+  lights: [F32],
+  levels: [T],
+  narrow: pure fn(u32) -> T,
+  least_alpha: F32,
+  settle: pure fn(F32, F32) -> u32,
+) -> Bool {
+  require levels.size == lights.size, lights.size % pixel.size == 0
+
+  every i, color in lights {
+    alpha = lights[pixel.alpha_of(i)]
+    level = @sure_or_settled(estimate(color, alpha, least_alpha), settle(color, alpha))
+    pixel.is_alpha(i) or identical(levels[i], narrow(level))
+  }
 }
 
 // Gives each color in a row the sure level of its estimate, or else the level that
@@ -67,14 +95,7 @@ pub inline fn Buckets.fill_colors<T: Plain>(
 ) {
   require levels.size == lights.size, lights.size % pixel.size == 0
 
-  claim every i, color in lights {
-    alpha = lights[pixel.alpha_of(i)]
-    pixel.is_alpha(i)
-      or identical(
-        levels[i],
-        narrow(@color_level(estimate(color, alpha, least_alpha), settle(color, alpha))),
-      )
-  }
+  claim @has_colors(pixel, lights, levels, narrow, least_alpha, settle)
 
   if lights.size < block_size or @crowd_end > 0 {
     for i, color in lights {
@@ -105,14 +126,7 @@ inline fn Buckets.fill_color_blocks<T: Plain>(
   proved require lights.size % pixel.size == 0, @crowd_end == 0
   proved require if is_uniform { @layout.is_uniform }
 
-  claim every i, color in lights {
-    alpha = lights[pixel.alpha_of(i)]
-    pixel.is_alpha(i)
-      or identical(
-        levels[i],
-        narrow(@color_level(estimate(color, alpha, least_alpha), settle(color, alpha))),
-      )
-  }
+  claim @has_colors(pixel, lights, levels, narrow, least_alpha, settle)
 
   spec estimates = estimates_of(pixel, lights, least_alpha)
   var ring = Ring {}
@@ -123,11 +137,11 @@ inline fn Buckets.fill_color_blocks<T: Plain>(
       and @is_waiting(estimates, block + block_size, ring)
     invariant every i in 0..min(block, lights.size) {
       settled = settle(lights[i], lights[pixel.alpha_of(i)])
-      pixel.is_alpha(i) or identical(levels[i], narrow(@color_level(estimates[i], settled)))
+      pixel.is_alpha(i) or identical(levels[i], narrow(@sure_or_settled(estimates[i], settled)))
     }
 
     @find_color_buckets(pixel, lights, block + lead, edit ring, least_alpha, is_uniform)
-    at = min(block, lights.size - block_size)
+    at = start_of(block, lights.size)
     lights.prefetch(at + prefetch_distance)
     sums = @sum_colors(pixel, ring, block, proof_only(estimates))
     @store_colors(sums, at, edit levels, narrow, i => settle(lights[i], lights[pixel.alpha_of(i)]))
@@ -156,7 +170,7 @@ inline fn Buckets.find_color_buckets(
       or (ring.buckets[i] == (old ring).buckets[i] and ring.lows[i] == (old ring).lows[i])
   }
 
-  at = min(block, lights.size - block_size)
+  at = start_of(block, lights.size)
   var colors = [F32(0.0); block_size], alphas = [F32(0.0); block_size]
   var estimates = [F32(0.0); block_size]
   for k in 0..block_size { colors[k] = lights[at + k] }
@@ -180,7 +194,7 @@ inline fn Buckets.sum_colors(
 ) -> [u32; block_size] {
   proved require block % block_size == 0, ring.buckets.all(bucket => bucket < @entries.size)
 
-  spec at = min(block, row.size - block_size)
+  spec at = start_of(block, row.size)
   spec is_row = block_size <= row.size <= Size.max_items() and row.size % pixel.size == 0
 
   // If these were required, a user's `must not panic` couldn't rely on the package's claims.
