@@ -10,10 +10,12 @@ stet new user tool empty >/dev/null
 cd user
 stet add "$package" paint/brightness >/dev/null
 
-# Releases the program whose main file is on standard input, and checks what it prints.
+# Releases the program whose main file is on standard input, and checks what it prints, and that it
+# kept the package's vector code.
 expect_release() {
   cat >src/main.stet
   stet release
+  if grep -F '`has_vectors()` false' out/main.report >&2; then exit 1; fi
   printed=$(out/main)
   if [ "$printed" != "$1" ]; then
     echo "expected '$1', but the program printed '$printed'" >&2
