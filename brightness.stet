@@ -62,6 +62,8 @@ pub type Table {
   // Each level starts just where the exact curve comes within half a level of it.
   claim @buckets.starts().size == @max_level + 1
   claim placing.are_exact(@buckets.starts(), @curve, @max_level)
+
+  // Release workaround 3 (RELEASES.md): see `rises_through_all`.
   claim @curve.has_usable_exponent() and placing.rises_through_all(@curve, @max_level)
 
   claim every level, light in @palette.lights {
@@ -150,7 +152,7 @@ fn Table.start(self, level: u16) -> u32 {
     @encode(F32.from_bits(u32(bits))) == level
   })
 
-  // A user's release proves this function again, and may not find its way without these.
+  // Release workaround 5 (RELEASES.md): a release may not find its way without these steps.
   proof @light_is_in_level(u16(level - 1))
   proof @light_is_in_level(level)
   proof @float_is_in_level(first)

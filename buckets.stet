@@ -235,7 +235,8 @@ pub inline fn Buckets.fill<T: Plain>(
   }
 }
 
-// Encodes a row as if no bucket were crowded.
+// Encodes a row as if no bucket were crowded. `fill_color_blocks` has a copy of this walk, and says
+// why.
 inline fn Buckets.fill_blocks<T: Plain>(
   self,
   lights: [F32],
@@ -347,6 +348,8 @@ inline fn Buckets.may_be_crowded(self, bits: u32) -> Bool {
 
 // Returns the level of a float that's known to have reached `least`.
 fn Buckets.search(self, bits: u32, least: u16) -> u16 {
+  // Release workaround 4 (RELEASES.md): the plain `require`, the first claim and the limit on
+  // `kept_starts` in the type's `where` show that a level fits the type of its row.
   require least <= @max_level
   proved require @crowd_end > 0, @starts()[least] <= bits
 

@@ -19,7 +19,7 @@ pub inline fn estimate(color: F32, alpha: F32, least_alpha: F32) -> F32 {
 spec fn estimates_of(pixel: Pixel, lights: [F32], least_alpha: F32) -> [F32] {
   opaque
 
-  // A user's release needs the limit on the size, though this package's own proof doesn't.
+  // Release workaround 5 (RELEASES.md): the limit on the size shows that the result fits in a list.
   require lights.size % pixel.size == 0, lights.size <= Size.max_items()
 
   claim result.size == lights.size
@@ -110,7 +110,10 @@ pub inline fn Buckets.fill_colors<T: Plain>(
   }
 }
 
-// This goes through a row as `fill_blocks` does.
+// The same, for a row of at least one block, where no bucket is crowded.
+//
+// Release workaround 6 (RELEASES.md): this walks the ring just as `fill_blocks` does. One walk that
+// took closures would compile to the same code, but be much slower to prove.
 inline fn Buckets.fill_color_blocks<T: Plain>(
   self,
   pixel: Pixel,
@@ -197,7 +200,8 @@ inline fn Buckets.sum_colors(
   spec at = start_of(block, row.size)
   spec is_row = block_size <= row.size <= Size.max_items() and row.size % pixel.size == 0
 
-  // If these were required, a user's `must not panic` couldn't rely on the package's claims.
+  // Release workaround 3 (RELEASES.md): these are the claim's conditions, and not
+  // `proved require`s.
   claim if is_row and @is_waiting(row, block, ring) {
     every i in at..at + block_size { pixel.is_alpha(i) or result[i - at] == @sum(row[i]) }
   }

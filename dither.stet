@@ -34,6 +34,9 @@ pub simd fn Table.encode_dithered_row(self, lights: [F32], noise: [u8], edit lev
 }
 
 // The same as `encode_dithered_row`, for a table whose levels fit in a byte.
+//
+// Release workaround 3 (RELEASES.md): the two have twin loops. A shared one would take closures,
+// and its `proved require` would have to call one.
 pub simd fn Table.encode_dithered_bytes(self, lights: [F32], noise: [u8], edit levels: [u8]) {
   require levels.size == lights.size, noise.size == lights.size, @max_level <= 255
 

@@ -51,8 +51,11 @@ pub data Light { mantissa: Size, shift: u8 }
 // The number times 2^255, which is whole.
 spec fn Light.scaled(self) -> Int { @mantissa * power(2, 255 - @shift) }
 
-// The value of a float, for the definitions that a `proved require` uses. If one of those calls
-// code, a user's `must not panic` may not rely on the package's claims.
+// The value of a float, as the claims define it. Don't merge it with `Light.of_float`, which it
+// checks.
+//
+// Release workaround 3 (RELEASES.md): a definition that a `proved require` uses, such as
+// `is_boundary`, has to call this and not the code.
 pub spec fn light_of(bits: Bits) -> Light {
   (exponent, fraction) = (bits / (1 << 23), bits % (1 << 23))
   if exponent == 0 { return Light { mantissa: fraction, shift: 149 } }

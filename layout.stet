@@ -172,6 +172,7 @@ pub inline fn Layout.next_bucket(self, bits: Bits) -> Size {
 
 // Returns the bucket of a float from the origin to white.
 pub inline fn Layout.bucket(self, bits: u32) -> Int {
+  // Release workaround 4 (RELEASES.md): this keeps the index below in range.
   proved require bits <= white_bits
 
   claim result == @number(bits)

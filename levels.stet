@@ -66,6 +66,7 @@ pub fn Levels.new(curve: Curve, max_level: MaxLevel) -> Levels fails Refusal {
     are_exact(result.starts, curve, max_level) and result.starts.size == max_level + 1
   }
 
+  // Release workaround 3 (RELEASES.md): see `rises_through_all`.
   claim if succeeds {
     curve.has_usable_exponent() and rises_through_all(curve, max_level)
   }
@@ -159,6 +160,9 @@ pub spec fn are_exact(starts: [u32], curve: Curve, max_level: Int) -> Bool {
 }
 
 // Whether the curve never falls back over a boundary between these levels, even between two floats.
+//
+// Release workaround 3 (RELEASES.md): `has_usable_exponent()` is code, so it's stated beside each
+// use of this, and not in it.
 pub spec fn rises_through_all(curve: Curve, max_level: Int) -> Bool {
   every level in 1..=max_level { meaning.rises_through(curve, 2 * level - 1, 2 * max_level) }
 }

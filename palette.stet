@@ -74,12 +74,13 @@ pub inline fn Palette.fill<T: Plain>(
   }
 }
 
-// The same as `fill`, but faster where there's AVX-512. A user's release only keeps that branch if
-// it can prove this function by itself, so every byte has to be a level.
+// The same as `fill`, but faster where there's AVX-512.
+//
+// Release workaround 7 (RELEASES.md): this has to be proved by itself. So it's only for 256 levels,
+// where every byte is one, and it claims its answer directly, and not by `claim same as`.
 pub inline fn Palette.fill_bytes(self, levels: [u8], edit row: [F32]) {
   require row.size == levels.size, @lights.size == 256
 
-  // With `claim same as` in place of these, a user's release drops the branch for AVX-512.
   claim identical(row, levels.map(level => @lights[level]))
   claim never panics
   claim terminates

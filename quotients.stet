@@ -16,6 +16,7 @@ import ./ruler { Ruler }
 import ./threshold { Threshold }
 
 pub type Quotients {
+  // Release workaround 1 (RELEASES.md): only claims read this, but it can't be ProofOnly.
   pub readonly curve: Curve,
   pub readonly max_level: MaxLevel,
   late_buckets: Buckets,
@@ -25,6 +26,8 @@ pub type Quotients {
   least_alpha: F32,
 } where late_buckets.max_level == max_level and thresholds.size == max_level
   claim @late_buckets.margin == 2
+
+  // Release workaround 3 (RELEASES.md): see `rises_through_all`.
   claim @curve.has_usable_exponent() and rises_through_all(@curve, @max_level)
   claim every level in 1..=@max_level {
     is_boundary(@late_buckets.starts()[level] - 1, @curve, 2 * level - 1, 2 * @max_level)
@@ -41,6 +44,7 @@ pub type Quotients {
 
 // Takes the bits of each level's first float. Each level above 0 needs two or more normal floats.
 pub fn Quotients.new(curve: Curve, starts: [u32]) -> Quotients {
+  // Release workaround 3 (RELEASES.md): the exponent is tested here, and not by `proved require`.
   require 2 <= starts.size <= 0x1_0000, starts[0] == 0, curve.has_usable_exponent()
   proved require every level in 1..starts.size {
     least_normal_bits < starts[level] < white_bits and starts[level - 1] + 2 <= starts[level]
@@ -55,7 +59,7 @@ pub fn Quotients.new(curve: Curve, starts: [u32]) -> Quotients {
   ruler = Ruler(curve, 2 * max_level)
   late_starts = List.filled_by(starts.size, level => starts[level] + u32(level > 0))
 
-  // With `List.filled_by` here, a program couldn't be released with this in a constant.
+  // Release workaround 2 (RELEASES.md): this loop stands in for `List.filled_by`.
   var thresholds = List<Threshold>()
   thresholds.reserve_exact(max_level)
   for below in 0..max_level {

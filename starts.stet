@@ -1,7 +1,7 @@
 // Tells the claims where each level starts, even in a large table, which doesn't list that.
 //
-// A ProofOnly field would be simpler, but a program can't be released with a table in a constant if
-// the table has one. None of this is compiled.
+// Release workaround 1 (RELEASES.md): this whole file stands in for a ProofOnly field of Buckets.
+// None of it is compiled.
 
 part of buckets
 

@@ -97,6 +97,7 @@ pub fn Threshold.new(ruler: Ruler, mark: Size, first: Bits) -> Threshold {
 
 // Returns true if the exact quotient color / alpha is at least this one.
 pub fn Threshold.is_reached(self, color: Light, alpha: Light) -> Bool {
+  // Release workaround 4 (RELEASES.md): this shows that the products below can't overflow.
   require color.mantissa < 1 << 24, alpha.mantissa < 1 << 24
 
   // A color's mantissa is less than twice its alpha's.

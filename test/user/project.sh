@@ -1,5 +1,5 @@
-# Makes an empty program that has added this package, and goes to its folder. A user's release
-# proves the package's claims in its own way, so `stet prove` here doesn't show that it will pass.
+# Makes an empty program that has added this package, and goes to its folder. RELEASES.md says why
+# the scripts release one.
 set -eu
 
 package=$PWD
