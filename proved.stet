@@ -230,11 +230,22 @@ pub proof fn brighter_is_never_dithered_lower(table: Table, dark: F32, bright: F
 
   // The darker could only get the higher level if both lights were in the gap above this one.
   lower = table.encode_dithered(bright, noise)
-  if lower < table.max_level and table.decode(lower) <= dark and bright <= table.decode(lower + 1) {
-    dithering_goes_by_the_exact_share(table, dark, noise, lower)
-    dithering_goes_by_the_exact_share(table, bright, noise, lower)
-    floats.values_rise(clamped(dark), clamped(bright))
+  if lower < table.max_level {
+    dithering_never_passes_a_level(table, dark, noise, lower)
+    dithering_never_passes_a_level(table, bright, noise, u16(lower + 1))
+    if table.decode(lower) <= dark and bright <= table.decode(lower + 1) {
+      dithering_goes_by_the_exact_share(table, dark, noise, lower)
+      dithering_goes_by_the_exact_share(table, bright, noise, lower)
+      floats.values_rise(clamped(dark), clamped(bright))
+    }
   }
+}
 
-  dithering_stops_at_the_ends(table, dark, noise)
+proof fn dithering_never_passes_a_level(table: Table, light: F32, noise: u8, level: u16) {
+  require level <= table.max_level
+
+  claim if light < table.decode(level) { table.encode_dithered(light, noise) <= level }
+  claim if light > table.decode(level) { table.encode_dithered(light, noise) >= level }
+
+  dithering_stops_at_the_ends(table, light, noise)
 }
