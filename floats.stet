@@ -105,7 +105,11 @@ pub proof fn one_step_is_within_two(color: Bits, light: Bits, alpha: Bits) {
   }
 
   // One step is at most one part in 2^23, and two steps are more.
-  prove value(color + 1) * (1 << 23) <= value(color) * ((1 << 23) + 1) by { step_is_small(color) }
+  prove value(color + 1) * (1 << 23) <= value(color) * ((1 << 23) + 1) by {
+    // This needs a normal float.
+    step_is_small(color)
+  }
+
   prove value(light + 2) * (1 << 23) > value(light) * ((1 << 23) + 1) by {
     step_is_small(light)
 

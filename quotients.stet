@@ -63,6 +63,7 @@ pub fn Quotients.new(curve: Curve, starts: [u32]) -> Quotients {
   var thresholds = List<Threshold>()
   thresholds.reserve_exact(max_level)
   for below in 0..max_level {
+    // Each level below this one has its threshold.
     invariant thresholds.size == below
 
     // Level k ends at mark 2k + 1.

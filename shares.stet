@@ -49,9 +49,10 @@ pub proof fn reaches_is_exact(low: u32, light: u32, high: u32, noise: u8) {
     big.exponents_add(2, scale_of(light), second_shift)
   }
 
-  // Undo the second shift, and then the first.
   right_halves = (2 * noise + 1) * mantissa_of(high)
   left.shift_is_exact(second_shift, right_halves)
+
+  // That undoes the second shift, and the next lines undo the first.
   prove reaches(low, light, high, noise) == (left.halves() >= right_halves * high_scale)
   room = 512 * mantissa_of(light) - right_halves * high_scale
   low_part.shift_is_exact(first_shift, room)

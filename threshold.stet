@@ -153,12 +153,17 @@ proof fn Threshold.compares_exactly(self, color: Light, alpha: Light, up: Int, d
   claim y <= max_bottom or x < y
 
   if down > 0 {
+    // Doubling a normal mantissa takes it past any other.
     big.power_of_two_is_monotonic(1, down)
+
+    // So the quotient is below every threshold.
     prove x < y
   } else if up <= 50 {
     big.power_of_two_is_shift(up)
   } else if color.mantissa > 0 {
     big.power_of_two_is_monotonic(50, up)
+
+    // This is why the code can stop shifting at 50.
     prove x >= 1 << 50 and @top * y < 1 << 50
   }
 }
